@@ -1,0 +1,127 @@
+// The pieces of a clue's wordplay. A piece is some letters and the way that they're made, usually
+// from smaller pieces. Only this module can make one, so its letters always follow from its recipe.
+
+// Capitals, with no spaces.
+pub type Letters = List<u8>
+
+// Where a signal stands in the clue, relative to the main piece that it acts on. That's the only
+// piece of a change, the first of a join, or the outer one of a wrap. A second piece goes on the
+// signal's other side, so "inside" stands before its main piece, and "holding" stands after.
+pub type Side = before | after
+
+// The words that tell the solver what to do, as "turned" does. Those of a join may be empty.
+pub data Signal { words: Text, side: Side }
+
+pub type Change = reverse | anagram | behead | curtail
+
+pub type Recipe =
+  | stands_for(cue: Text)  // a synonym or an abbreviation
+  | as_written             // a clue word's own letters
+  | changed(Change, Signal, source: Piece)
+  | joined(Signal, first: Piece, second: Piece)
+  | wrapped(Signal, outer: Piece, inner: Piece, at: Size)
+
+pub type Piece { pub readonly letters: Letters, pub readonly recipe: Recipe }
+  // This holds at every layer, since the pieces in a recipe are Pieces too.
+  claim makes(@recipe, @letters)
+
+spec fn makes(recipe: Recipe, letters: [u8]) -> Bool {
+  match recipe {
+    :stands_for(_) | :as_written => true
+    :changed(:reverse, _, source) => letters == source.letters.reversed()
+    :changed(:anagram, _, source) => is_permutation(letters, source.letters)
+    :changed(:behead, _, source) => source.letters.size > 0 and letters == source.letters[1..]
+    :changed(:curtail, _, source) =>
+      source.letters.size > 0 and letters == source.letters[..source.letters.size - 1]
+    :joined(_, first, second) => letters == first.letters + second.letters
+    :wrapped(_, outer, inner, at) => 0 < at < outer.letters.size
+      and letters == outer.letters[..at] + inner.letters + outer.letters[at..]
+  }
+}
+
+pub fn stands_for(cue: Str, letters: [u8]) -> Piece { Piece { letters, recipe: :stands_for(cue) } }
+
+pub fn as_written(letters: [u8]) -> Piece { Piece { letters, recipe: :as_written } }
+
+pub fn reverse(signal: Signal, take source: Piece) -> Piece {
+  Piece { letters: source.letters.reversed(), recipe: :changed(:reverse, signal, source) }
+}
+
+// Returns none unless `letters` are the source's letters in some order.
+pub fn anagram(signal: Signal, take source: Piece, letters: [u8]) -> Piece? {
+  claim if result is some(made) { made.letters == letters }
+
+  if letters.sorted() != source.letters.sorted() { return none }
+  Piece { letters, recipe: :changed(:anagram, signal, source) }
+}
+
+pub fn behead(signal: Signal, take source: Piece) -> Piece {
+  require source.letters.size > 0
+
+  Piece { letters: source.letters[1..], recipe: :changed(:behead, signal, source) }
+}
+
+pub fn curtail(signal: Signal, take source: Piece) -> Piece {
+  require source.letters.size > 0
+
+  letters = copy source.letters[..source.letters.size - 1]
+  Piece { letters, recipe: :changed(:curtail, signal, source) }
+}
+
+pub fn join(signal: Signal, take first: Piece, take second: Piece) -> Piece {
+  Piece { letters: first.letters + second.letters, recipe: :joined(signal, first, second) }
+}
+
+// Puts `inner` after the first `at` letters of `outer`.
+pub fn wrap(signal: Signal, take outer: Piece, take inner: Piece, at: Size) -> Piece {
+  require 0 < at < outer.letters.size
+
+  letters = outer.letters[..at] + inner.letters + outer.letters[at..]
+  Piece { letters, recipe: :wrapped(signal, outer, inner, at) }
+}
+
+pub fn Piece.text(self) -> Text { @letters.utf8_lossy() }
+
+// The pieces that this one is made from, at any depth. Each comes after those that it's made from.
+pub fn Piece.smaller(self) -> List<Piece> {
+  match @recipe {
+    :stands_for(_) | :as_written => []
+    :changed(_, _, source) => source.layers()
+    :joined(_, one, other) | :wrapped(_, one, other, _) => one.layers() + other.layers()
+  }
+}
+
+// The smaller pieces, and then this one.
+pub fn Piece.layers(self) -> List<Piece> { @smaller() + [self] }
+
+// Part of a clue's text: either words of a piece's own, or a smaller piece.
+pub type Part = words(Text) | piece(Piece)
+
+// What a piece is made of, in the order that the clue gives it.
+pub fn Piece.parts(self) -> List<Part> {
+  match @recipe {
+    :stands_for(cue) => [:words(cue)]
+    :as_written => [:words(@text().lower_ascii())]
+    :changed(_, signal, source) => in_clue_order(signal, source, none)
+    :joined(signal, main, other) | :wrapped(signal, main, other, _) =>
+      in_clue_order(signal, main, other)
+  }
+}
+
+fn in_clue_order(signal: Signal, main: Piece, other: read Piece?) -> List<Part> {
+  var parts: List<Part> = [:piece(main)]
+  if not signal.words.is_empty() { parts.push(:words(signal.words)) }
+  if other is some(second) { parts.push(:piece(second)) }
+  if signal.side is :before { parts.reverse() }
+  parts
+}
+
+// All of the clue words that this piece explains.
+pub fn Piece.wording(self) -> Text {
+  @parts()
+    .map(part => match part {
+      :words(words) => copy words
+      :piece(smaller) => smaller.wording()
+    })
+    .join(" ")
+}

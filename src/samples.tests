@@ -1,0 +1,11 @@
+// Wordplay that's written by hand, for the other tests to share.
+import ./piece { Piece, Signal }
+
+pub fn before(words: Str) -> Signal { Signal { words, side: :before } }
+pub fn after(words: Str) -> Signal { Signal { words, side: :after } }
+
+// "rodent turned inside street" is RAT, reversed to TAR, in ST.
+pub fn start_wordplay() -> Piece {
+  tar = piece.reverse(after("turned"), piece.stands_for("rodent", "RAT"))
+  piece.wrap(before("inside"), piece.stands_for("street", "ST"), tar, 1)
+}
