@@ -82,17 +82,28 @@ pub fn wrap(signal: Signal, take outer: Piece, take inner: Piece, at: Size) -> P
 
 pub fn Piece.text(self) -> Text { @letters.utf8_lossy() }
 
-// The pieces that this one is made from, at any depth. Each comes after those that it's made from.
-pub fn Piece.smaller(self) -> List<Piece> {
+// The pieces that this one is made from, at any depth.
+pub spec fn Piece.all_smaller(self) -> [Piece] {
   match @recipe {
     :stands_for(_) | :as_written => []
-    :changed(_, _, source) => source.layers()
-    :joined(_, one, other) | :wrapped(_, one, other, _) => one.layers() + other.layers()
+    :changed(_, _, source) => source.all_smaller() + [source]
+    :joined(_, one, other) | :wrapped(_, one, other, _) =>
+      one.all_smaller() + [one] + other.all_smaller() + [other]
   }
 }
 
-// The smaller pieces, and then this one.
-pub fn Piece.layers(self) -> List<Piece> { @smaller() + [self] }
+pub spec fn Piece.all_layers(self) -> [Piece] { @all_smaller() + [self] }
+
+// This piece and all that it's made from, each after its own smaller pieces.
+pub fn Piece.layers(self) -> List<Piece> {
+  claim result == @all_layers()
+
+  match @recipe {
+    :stands_for(_) | :as_written => [self]
+    :changed(_, _, source) => source.layers() + [self]
+    :joined(_, one, other) | :wrapped(_, one, other, _) => one.layers() + other.layers() + [self]
+  }
+}
 
 // Part of a clue's text: either words of a piece's own, or a smaller piece.
 pub type Part = words(Text) | piece(Piece)

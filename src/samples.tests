@@ -1,4 +1,5 @@
 // Wordplay that's written by hand, for the other tests to share.
+import ./clue { Clue, Definition }
 import ./piece { Piece, Signal }
 
 pub fn before(words: Str) -> Signal { Signal { words, side: :before } }
@@ -8,4 +9,9 @@ pub fn after(words: Str) -> Signal { Signal { words, side: :after } }
 pub fn start_wordplay() -> Piece {
   tar = piece.reverse(after("turned"), piece.stands_for("rodent", "RAT"))
   piece.wrap(before("inside"), piece.stands_for("street", "ST"), tar, 1)
+}
+
+pub fn start_clue() -> Clue {
+  Clue.of("START", Definition { words: "begin", side: :before }, start_wordplay())
+    else panic("its pieces all differ")
 }

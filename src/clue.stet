@@ -1,0 +1,50 @@
+// A whole clue: a plain definition at one end, and wordplay for the same word at the other.
+import ./piece { Letters, Piece, Side }
+
+// `side` is where the definition stands, relative to the wordplay.
+pub data Definition { words: Text, side: Side }
+
+pub type Clue {
+  pub readonly answer: Letters,
+  pub readonly definition: Definition,
+  pub readonly wordplay: Piece,
+}
+  // The wordplay makes exactly the letters of the answer.
+  claim @wordplay.letters == @answer
+
+  // What the learner types is never two pieces at once.
+  claim has_distinct_letters(@wordplay.all_layers())
+
+spec fn has_distinct_letters(pieces: [Piece]) -> Bool {
+  every i in 0..pieces.size {
+    every j in 0..pieces.size {
+      if pieces[i].letters == pieces[j].letters { i == j }
+    }
+  }
+}
+
+// Returns none if two of the pieces have the same letters.
+pub fn Clue.of(answer: [u8], definition: Definition, take wordplay: Piece) -> Clue? {
+  proved require wordplay.letters == answer
+
+  layers = wordplay.layers()
+  for i, layer in layers {
+    if layers[..i].any(earlier => earlier.letters == layer.letters) { return none }
+  }
+
+  Clue { answer, definition, wordplay }
+}
+
+// The clue as a crossword prints it, apart from the answer's length.
+pub fn Clue.text(self) -> Text {
+  capitalized(match @definition.side {
+    :before => "{@definition.words} {@wordplay.wording()}"
+    :after => "{@wordplay.wording()} {@definition.words}"
+  })
+}
+
+// The stock is all ASCII.
+pub fn capitalized(words: Str) -> Text {
+  initial = words.first_bytes(1)
+  initial.upper_ascii() + words[initial.size..]
+}
