@@ -6,13 +6,29 @@ pub type Attempt {
   pub readonly clue: Clue,
   // The pieces that the learner found. Each earns one credit.
   pub readonly typed: Set<Letters> = Set(),
+  // The pieces whose words and device a hint has shown, and those whose letters one has too.
+  pub readonly outlined: Set<Letters> = Set(),
+  pub readonly revealed: Set<Letters> = Set(),
 }
+  // No hint has shown a step before its smaller pieces were solved.
+  claim every piece in @clue.wordplay.all_layers() {
+    if @outlined.has(piece.letters) or @revealed.has(piece.letters) {
+      every smaller in piece.all_smaller() {
+        @typed.has(smaller.letters) or @revealed.has(smaller.letters)
+      }
+    }
+  }
 
 pub type Verdict = credited(Piece) | already_solved | not_a_piece
 
+// The first hint on a piece outlines it, and the second reveals its letters.
+pub data Hint { piece: Piece, is_revealed: Bool }
+
 pub fn Attempt.new(take clue: Clue) -> Attempt { Attempt { clue } }
 
-pub fn Attempt.is_solved(self, piece: Piece) -> Bool { @typed.has(piece.letters) }
+pub fn Attempt.is_solved(self, piece: Piece) -> Bool {
+  @typed.has(piece.letters) or @revealed.has(piece.letters)
+}
 
 // Knowing the answer isn't enough. The learner has to be able to explain it.
 pub fn Attempt.is_finished(self) -> Bool { @clue.wordplay.layers().all(piece => @is_solved(piece)) }
@@ -25,7 +41,9 @@ spec fn Attempt.has_piece(self, letters: [u8]) -> Bool {
 
 pub fn Attempt.guess(edit self, letters: Letters) -> Verdict {
   // A correct piece earns credit the first time, whatever else is solved, and nothing else does.
-  spec is_earned = (old self).has_piece(letters) and not (old @typed).has(letters)
+  spec is_earned = (old self).has_piece(letters)
+    and not (old @typed).has(letters)
+    and not (old @revealed).has(letters)
   claim (result is :credited(_)) == is_earned
   claim @credit() == (old self).credit() + if is_earned { 1 } else { 0 }
   claim every other: Letters {
@@ -52,4 +70,50 @@ pub fn order_is_ignored(attempt: Attempt, first: Letters, second: Letters) -> Bo
   _ = other.guess(second)
   _ = other.guess(first)
   one.typed == other.typed and one.credit() == other.credit()
+}
+
+// Returns the first unsolved piece of `whole`, working from the inside out.
+fn Attempt.next_step(self, whole: Piece) -> Piece? {
+  claim (result is none) == every piece in whole.all_layers() { @is_solved(piece) }
+  claim if result is some(step) {
+    whole.all_layers().has(step)
+      and not @is_solved(step)
+      and every smaller in step.all_smaller() { @is_solved(smaller) }
+  }
+
+  inner = match whole.recipe {
+    :stands_for(_) | :as_written => none
+    :changed(_, _, source) => @next_step(source)
+    :joined(_, one, other) | :wrapped(_, one, other, _) => @next_step(one) else @next_step(other)
+  }
+
+  if inner is not none or @is_solved(whole) { inner } else { whole }
+}
+
+pub fn Attempt.hint(edit self) -> Hint? {
+  // There's a hint until the clue is finished.
+  claim (result is none) == (old self).is_finished()
+
+  // It's about an unsolved piece of this clue, whose smaller pieces were already solved.
+  claim if result is some(hint) {
+    @clue.wordplay.all_layers().has(hint.piece)
+      and not (old self).is_solved(hint.piece)
+      and every smaller in hint.piece.all_smaller() { (old self).is_solved(smaller) }
+  }
+
+  // It shows something new of that piece and nothing of any other, and it costs no credit.
+  claim if result is some(hint) { hint.is_revealed == (old @outlined).has(hint.piece.letters) }
+  claim every letters: Letters {
+    spec is_hinted = result is some(hint) and hint.piece.letters == letters
+    @outlined.has(letters) == ((old @outlined).has(letters) or is_hinted)
+      and @revealed.has(letters)
+        == ((old @revealed).has(letters) or (is_hinted and (old @outlined).has(letters)))
+  }
+
+  claim identical(self, Attempt { ..old self, outlined: @outlined, revealed: @revealed })
+
+  piece = try @next_step(@clue.wordplay)
+  is_revealed = @outlined.has(piece.letters)
+  if is_revealed { @revealed.add(piece.letters) } else { @outlined.add(piece.letters) }
+  Hint { piece, is_revealed }
 }
