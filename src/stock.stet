@@ -1,0 +1,48 @@
+// The built-in stock that clues are assembled from. Each line of a file in stock/ has some letters,
+// and then the cues that can stand for them, as in "ANT worker, insect".
+import ./piece { Change, Letters, Signal }
+
+pub data Entry { letters: Letters, cues: List<Text> }
+
+const abbreviations_file: [u8] = embed "stock/abbreviations.txt"
+const pieces_file: [u8] = embed "stock/pieces.txt"
+
+pub const abbreviations: List<Entry> = parse(abbreviations_file)
+const entries: List<Entry> = abbreviations + parse(pieces_file)
+
+const cues_by_letters: Map<Letters, List<Text>> =
+  Map.of(entries, entry => (entry.letters, entry.cues))
+
+// This runs at build time, so a bad line stops the build.
+fn parse(file: [u8]) -> List<Entry> {
+  text = file.utf8() else panic("the stock isn't text")
+  text.lines().map(line => {
+    (letters, some(cues)) = line.cut(' ') else panic("a line of the stock has no cue")
+    Entry { letters: letters.bytes, cues: cues.split(',').map(cue => copy cue.trim()) }
+  })
+}
+
+// The words that can stand for these letters in a clue. Most letters have none.
+pub fn cues(letters: [u8]) -> [Text] { cues_by_letters.get(letters) else [] }
+
+pub type Device = change(Change) | join | wrap
+
+// No words signal two devices, so a learner who knows a signal can trust it.
+pub fn signals(device: Device) -> List<Signal> {
+  (before, after) = signal_words(device)
+  before.split(',').map(words => Signal { words, side: :before })
+    + after.split(',').map(words => Signal { words, side: :after })
+}
+
+// The signals that stand before the main piece, and those that stand after it. Most joins have no
+// signal, so that choice is here several times.
+table signal_words(device: Device) -> (Str, Str) {
+  :join             => ("after,following", ",,,,,with,and,before")
+  :wrap             => ("in,inside,entering,held by,within", "holding,around,swallowing,hugging")
+  :change(:reverse) => ("returning,backward,retreating", "turned,back,reversed,sent back")
+  :change(:anagram) => ("mixed,broken,wild,scrambled", "confused,dancing,in a mess,cooked")
+  :change(:behead)  => ("headless,topless", "beheaded,losing its head")
+  :change(:curtail) => ("endless,almost,most of", "cut short,unfinished")
+}
+
+pub const devices: List<Device> = [Device.join, :wrap] + Change.all.map(it => Device.change(it))

@@ -1,0 +1,30 @@
+test "letters are looked up in every file" {
+  expect cues("ST") == ["street", "saint"]
+  expect cues("RAT") == ["rodent"]
+  expect cues("QX").is_empty()
+}
+
+test "each entry is in capitals, is listed once, and has cues that don't give it away" {
+  expect cues_by_letters.size == entries.size
+  for entry in entries {
+    expect entry.letters.size > 0 and entry.letters.all(letter => letter is 'A'..='Z')
+    for cue in entry.cues {
+      expect not cue.is_empty() and cue.is_ascii()
+      expect not cue.words().any(word => word.equals_no_case_ascii(entry.letters))
+    }
+  }
+}
+
+test "a signal has one meaning, and is never a cue" {
+  var seen = Set.of(entries.flat_map(entry => entry.cues))
+  for device in devices {
+    for signal in signals(device) {
+      if signal.words.is_empty() {
+        expect device is :join and signal.side is :after
+      } else {
+        expect not seen.has(signal.words)
+        seen.add(signal.words)
+      }
+    }
+  }
+}
