@@ -6,12 +6,24 @@ pub data Entry { letters: Letters, cues: List<Text> }
 
 const abbreviations_file: [u8] = embed "stock/abbreviations.txt"
 const pieces_file: [u8] = embed "stock/pieces.txt"
+const words_file: [u8] = embed "stock/words.txt"
+
+// Words with no cues, which a clue only uses for their letters.
+const fodder_file: [u8] = embed "stock/fodder.txt"
 
 pub const abbreviations: List<Entry> = parse(abbreviations_file)
-const entries: List<Entry> = abbreviations + parse(pieces_file)
+
+// These have four letters or more. Each can be an answer, which its cues define, or a piece.
+pub const words: List<Entry> = parse(words_file)
+
+const entries: List<Entry> = abbreviations + parse(pieces_file) + words
 
 const cues_by_letters: Map<Letters, List<Text>> =
   Map.of(entries, entry => (entry.letters, entry.cues))
+
+const fodder_by_sorted_letters: Map<Letters, List<Letters>> = (
+  words.map(word => word.letters) + fodder_file.words().map(word => copy word)
+).group_by(word => word.sorted())
 
 // This runs at build time, so a bad line stops the build.
 fn parse(file: [u8]) -> List<Entry> {
@@ -25,13 +37,19 @@ fn parse(file: [u8]) -> List<Entry> {
 // The words that can stand for these letters in a clue. Most letters have none.
 pub fn cues(letters: [u8]) -> [Text] { cues_by_letters.get(letters) else [] }
 
+// The words whose letters can be shuffled into these. A reversal isn't an anagram.
+pub fn anagrams(letters: [u8]) -> List<Letters> {
+  same_letters = fodder_by_sorted_letters.get(letters.sorted()) else return []
+  same_letters.filter(word => word != letters and word.reversed() != letters)
+}
+
 pub type Device = change(Change) | join | wrap
 
 // No words signal two devices, so a learner who knows a signal can trust it.
 pub fn signals(device: Device) -> List<Signal> {
   (before, after) = signal_words(device)
-  before.split(',').map(words => Signal { words, side: :before })
-    + after.split(',').map(words => Signal { words, side: :after })
+  before.split(',').map(text => Signal { words: text, side: :before })
+    + after.split(',').map(text => Signal { words: text, side: :after })
 }
 
 // The signals that stand before the main piece, and those that stand after it. Most joins have no

@@ -1,7 +1,13 @@
 test "letters are looked up in every file" {
   expect cues("ST") == ["street", "saint"]
   expect cues("RAT") == ["rodent"]
+  expect cues("START") == ["begin"]
   expect cues("QX").is_empty()
+}
+
+test "an anagram is a different word, and not just the same one backward" {
+  expect anagrams("SILENT").map(word => word.utf8_lossy()) == ["ENLIST", "LISTEN", "TINSEL"]
+  expect anagrams("EVIL").is_empty() and anagrams("QX").is_empty()
 }
 
 test "each entry is in capitals, is listed once, and has cues that don't give it away" {

@@ -116,7 +116,7 @@ LIP cheek
 LIT set alight
 LOG record
 LOT fate
-LOW deep
+LOW moo
 MAD crazy
 MAN fellow
 MAP chart
@@ -133,7 +133,7 @@ NIP pinch
 NO refusal
 NOT never
 NOW at once
-NUT pecan, say
+NUT pecan perhaps
 OAR paddle
 OAT cereal
 ODE poem
