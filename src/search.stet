@@ -14,8 +14,6 @@ pub type Shape =
   | join(first: Shape, second: Shape)
   | wrap(outer: Shape, inner: Shape)
 
-const alphabet = "ABCDEFGHIJKLMNOPQRSTUVWXYZ"
-
 // Reversing or trimming to anything shorter would hardly be wordplay.
 const min_changed_size = 2
 
@@ -36,7 +34,7 @@ pub fn find(shape: Shape, letters: [u8], edit rng: Rng) -> Piece? {
       piece.reverse(signal(:change(:reverse), edit rng), source)
     }
     :behead(inner) => {
-      for lost in shuffled(alphabet.bytes, edit rng) {
+      for lost in shuffled(stock.alphabet.bytes, edit rng) {
         source = find(inner, [lost] + letters, edit rng) else continue
         return piece.behead(signal(:change(:behead), edit rng), source)
       }
@@ -44,7 +42,7 @@ pub fn find(shape: Shape, letters: [u8], edit rng: Rng) -> Piece? {
       none
     }
     :curtail(inner) => {
-      for lost in shuffled(alphabet.bytes, edit rng) {
+      for lost in shuffled(stock.alphabet.bytes, edit rng) {
         source = find(inner, letters + [lost], edit rng) else continue
         return piece.curtail(signal(:change(:curtail), edit rng), source)
       }

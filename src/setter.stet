@@ -2,7 +2,8 @@
 import random { Rng }
 import ./clue { Clue, Definition }
 import ./lesson { Lesson }
-import ./piece { Letters, Side }
+import ./piece { Letters, Piece, Side }
+import ./reader
 import ./search { Shape, shuffled }
 import ./stock { Entry }
 
@@ -12,17 +13,22 @@ pub fn Setter.new(seed: i128) -> Setter { Setter { rng: random.new(seed) } }
 
 // An answer only comes up again once the lesson has run out of others.
 pub fn Setter.next_clue(edit self, lesson: Lesson) -> Clue {
+  claim is_fair(result)
+
   if @unused_clue(lesson) is some(clue) { return clue }
   @used_answers.clear()
   @unused_clue(lesson) else panic("the stock has clues for every lesson")
 }
 
 fn Setter.unused_clue(edit self, lesson: Lesson) -> Clue? {
+  claim if result is some(clue) { is_fair(clue) }
+
   for shape in shuffled(lesson.shapes(), edit @rng) {
     for at in shuffled(List.filled_by(stock.words.size, i => i), edit @rng) {
       answer = stock.words[at]
       if @used_answers.has(answer.letters) { continue }
       clue = assemble(answer, shape, edit @rng) else continue
+      if not is_fair(clue) or is_dull(clue.wordplay) { continue }
       @used_answers.add(answer.letters)
       return clue
     }
@@ -32,7 +38,7 @@ fn Setter.unused_clue(edit self, lesson: Lesson) -> Clue? {
 }
 
 // Makes one try at a clue for this answer.
-pub fn assemble(answer: Entry, shape: Shape, edit rng: Rng) -> Clue? {
+fn assemble(answer: Entry, shape: Shape, edit rng: Rng) -> Clue? {
   claim if result is some(clue) { clue.answer == answer.letters }
 
   wordplay = try search.find(shape, answer.letters, edit rng)
@@ -42,4 +48,28 @@ pub fn assemble(answer: Entry, shape: Shape, edit rng: Rng) -> Clue? {
   }
 
   Clue.of(answer.letters, definition, wordplay)
+}
+
+fn is_fair(clue: Clue) -> Bool {
+  not gives_piece_away(clue) and reader.count_readings(clue.text(), clue.answer) == 1
+}
+
+// Whether a word of the clue happens to spell a piece that the learner has to work out.
+fn gives_piece_away(clue: Clue) -> Bool {
+  text = clue.text().upper_ascii()
+  clue.wordplay.layers().any(layer => {
+    allowed = if layer.recipe is :as_written { 1 } else { 0 }
+    text.words().list().count(word => word.bytes == layer.letters) > allowed
+  })
+}
+
+const word_endings = ["S", "D", "ED", "R", "ER"]
+
+// Whether this spells its answer out letter by letter, or only puts an ending on a word, as HEAR
+// and D do.
+fn is_dull(wordplay: Piece) -> Bool {
+  wordplay.layers().count(layer => layer.letters.size == 1) > 1
+    or (wordplay.recipe is :joined(_, first, second)
+      and first.recipe is :stands_for(_)
+      and word_endings.has(second.text()))
 }

@@ -1,8 +1,10 @@
 // The built-in stock that clues are assembled from. Each line of a file in stock/ has some letters,
 // and then the cues that can stand for them, as in "ANT worker, insect".
-import ./piece { Change, Letters, Signal }
+import ./piece { Change, Letters, Side, Signal }
 
 pub data Entry { letters: Letters, cues: List<Text> }
+
+pub const alphabet = "ABCDEFGHIJKLMNOPQRSTUVWXYZ"
 
 const abbreviations_file: [u8] = embed "stock/abbreviations.txt"
 const pieces_file: [u8] = embed "stock/pieces.txt"
@@ -64,3 +66,12 @@ table signal_words(device: Device) -> (Str, Str) {
 }
 
 pub const devices: List<Device> = [Device.join, :wrap] + Change.all.map(it => Device.change(it))
+
+const meanings: Map<Text, (Device, Side)> = Map.of_pairs(
+  devices.flat_map(device => signals(device).map(signal => (signal.words, (device, signal.side))))
+)
+
+pub const max_signal_words: Size = meanings.keys().map(text => text.words().count()).max() else 0
+
+// No words at all mean a join.
+pub fn meaning_of_signal(text: Str) -> (Device, Side)? { meanings.get(text) }
