@@ -1,4 +1,5 @@
 // Wordplay that's written by hand, for the other tests to share.
+import ./attempt { Attempt }
 import ./clue { Clue, Definition }
 import ./piece { Piece, Signal }
 
@@ -14,4 +15,14 @@ pub fn start_wordplay() -> Piece {
 pub fn start_clue() -> Clue {
   Clue.of("START", Definition { words: "begin", side: :before }, start_wordplay())
     else panic("its pieces all differ")
+}
+
+// The clue for START, after these guesses. A ? asks for a hint.
+pub fn start_after(moves: Str) -> Attempt {
+  var attempt = Attempt.new(start_clue())
+  for word in moves.words() {
+    if word == "?" { _ = attempt.hint() } else { _ = attempt.guess(copy word.bytes) }
+  }
+
+  attempt
 }

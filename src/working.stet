@@ -1,0 +1,98 @@
+// The learner's working: how each piece that's on show is colored, spelled and explained. The
+// screen only gets a piece's letters from here, so that an unsolved one isn't given away.
+import extra/tui { Color, Run, Style }
+import ./attempt { Attempt }
+import ./piece { Change, Piece, Signal }
+import ./stock
+
+const answer_color = Color.green
+const piece_colors: List<Color> = [:cyan, :yellow, :magenta, :numbered(208), :numbered(75)]
+
+// Whether the screen has this piece, even if only as an outline.
+pub fn is_shown(attempt: Attempt, piece: Piece) -> Bool {
+  attempt.is_solved(piece) or attempt.outlined.has(piece.letters)
+}
+
+pub fn color(attempt: Attempt, piece: Piece) -> Color {
+  if piece.letters == attempt.clue.answer { return answer_color }
+  layers = attempt.clue.wordplay.layers()
+  at = layers.find_where(layer => layer.letters == piece.letters) else panic("it's in this clue")
+  piece_colors[at % piece_colors.size]
+}
+
+// A piece's letters, or a question mark for each. The letters of a join or a wrap keep the colors
+// of the solved pieces that they came from.
+pub fn spelling(attempt: Attempt, piece: Piece) -> List<Run> {
+  if not attempt.is_solved(piece) {
+    return [colored("?".repeat(piece.letters.size), attempt, piece)]
+  }
+
+  segments(piece).map(((letters, source)) => {
+    colored(letters.utf8_lossy(), attempt, if attempt.is_solved(source) { source } else { piece })
+  })
+}
+
+// A piece's letters in order, each stretch with the piece that it came from.
+fn segments(piece: Piece) -> List<(List<u8>, Piece)> {
+  match piece.recipe {
+    :stands_for(_) | :as_written | :changed(_, _, _) => [(piece.letters, piece)]
+    :joined(_, first, second) => [(first.letters, first), (second.letters, second)]
+    :wrapped(_, outer, inner, at) => [
+      (outer.letters[..at], outer),
+      (inner.letters, inner),
+      (outer.letters[at..], outer),
+    ]
+  }
+}
+
+// Says how a piece is made, as in: RAT backward, because of “turned”.
+pub fn explanation(attempt: Attempt, piece: Piece) -> List<Run> {
+  match piece.recipe {
+    :stands_for(cue) => {
+      is_short = stock.abbreviations.any(entry => entry.letters == piece.letters)
+      [
+        plain(
+          if is_short { "crossword shorthand for “{cue}”" } else { "another way to say “{cue}”" }
+        ),
+      ]
+    }
+    :as_written => [plain("the letters of “{piece.wording()}”, just as they are")]
+    :changed(change, signal, source) => [
+      mention(attempt, source),
+      plain(" {effect(change)}{reason(signal)}"),
+    ]
+    :joined(signal, first, second) => [
+      mention(attempt, first),
+      plain(" then "),
+      mention(attempt, second),
+      plain(reason(signal)),
+    ]
+    :wrapped(signal, outer, inner, _) => [
+      mention(attempt, inner),
+      plain(" inside "),
+      mention(attempt, outer),
+      plain(reason(signal)),
+    ]
+  }
+}
+
+pub table effect(change: Change) -> Str {
+  :reverse => "backward"
+  :anagram => "shuffled"
+  :behead  => "without its first letter"
+  :curtail => "without its last letter"
+}
+
+fn reason(signal: Signal) -> Text {
+  if signal.words.is_empty() { ", side by side" } else { ", because of “{signal.words}”" }
+}
+
+fn mention(attempt: Attempt, piece: Piece) -> Run {
+  if attempt.is_solved(piece) { colored(piece.text(), attempt, piece) } else { plain("something") }
+}
+
+fn colored(text: Str, attempt: Attempt, piece: Piece) -> Run {
+  Run { text, style: Style { color: color(attempt, piece), bold: true } }
+}
+
+fn plain(text: Str) -> Run { Run { text } }
