@@ -7,6 +7,9 @@ import ./reader
 import ./search { Shape, shuffled }
 import ./stock { Entry }
 
+// A longer clue is a chore to read, and its diagram might not fit in 80 columns.
+const max_clue_size = 48
+
 pub type Setter { rng: Rng, used_answers: Set<Letters> = Set() }
 
 pub fn Setter.new(seed: i128) -> Setter { Setter { rng: random.new(seed) } }
@@ -28,7 +31,10 @@ fn Setter.unused_clue(edit self, lesson: Lesson) -> Clue? {
       answer = stock.words[at]
       if @used_answers.has(answer.letters) { continue }
       clue = assemble(answer, shape, edit @rng) else continue
-      if not is_fair(clue) or is_dull(clue.wordplay) { continue }
+      if clue.text().size > max_clue_size or is_dull(clue.wordplay) or not is_fair(clue) {
+        continue
+      }
+
       @used_answers.add(answer.letters)
       return clue
     }
