@@ -3,7 +3,6 @@ ABLE competent
 ACHE pain
 ACRE plot of land
 ACTION deed
-ADVICE counsel
 AGED elderly
 AGENT spy
 ALERT watchful
@@ -28,7 +27,6 @@ ATTIRE clothing
 BACON breakfast meat
 BADGE emblem
 BALLET dance
-BALLOT vote
 BANANA fruit
 BAND group
 BANDAGE dressing
@@ -198,7 +196,6 @@ EDGE border
 EDIT revise
 EDITOR newspaper boss
 ELEMENT component
-ELEPHANT jumbo
 EMIT give off
 EMPEROR ruler
 ENDEAR make beloved
@@ -214,7 +211,6 @@ FATHER parent
 FEAST banquet
 FEATHER plume
 FINALE ending
-FIRST earliest
 FLAIR talent
 FLAME blaze
 FLOAT drift
@@ -268,7 +264,6 @@ HERO champion
 HOARD stockpile
 HORSE steed
 HOSTAGE captive
-HOTEL inn
 HOUSE dwelling
 IDEAL perfect
 IMPACT collision
@@ -287,8 +282,6 @@ KEEL ship's base
 KEELS capsizes
 KEEP retain
 KIDNAP abduct
-KINGDOM realm
-KITCHEN cooking room
 KITTEN young cat
 KNITS makes sweaters
 LACE fine fabric
@@ -309,7 +302,6 @@ LEEK vegetable
 LEGEND myth
 LEMON citrus fruit
 LEOPARD big cat
-LESS fewer
 LEVER crowbar
 LIAR fibber
 LINE row
@@ -369,7 +361,6 @@ ONSET beginning
 OPEN unlock
 OPERA musical work
 ORANGE fruit
-ORCHARD fruit farm
 ORCHESTRA musicians
 ORDEAL trial
 ORGAN instrument
@@ -442,13 +433,11 @@ PLANET Mars perhaps
 PLANT factory
 PLASTER wall coating
 PLATE dish
-PLATTER large dish
 PLEAD beg
 PLEASANT agreeable
 PLEASE delight
 PLUG stopper
 POINT tip
-POLICE cops
 PONDER think
 POOL pond
 PORT harbor
@@ -496,7 +485,6 @@ REASON motive
 REBEL revolt
 RECIPE formula
 REED marsh grass
-REFUSE garbage
 REGAL royal
 RELAY pass on
 REMAIN stay
@@ -566,7 +554,6 @@ SIDE team
 SILENT quiet
 SIREN alarm
 SISTER nun
-SKILL ability
 SLAP smack
 SLATE roof tile
 SLEEK glossy
@@ -596,7 +583,6 @@ SPINE backbone
 SPIRE steeple
 SPIRIT ghost
 SPIT skewer
-SPLINT bone support
 SPOIL ruin
 SPOOL reel
 SPOONS cutlery
@@ -657,7 +643,6 @@ STRIPE band
 STUB remnant
 STUN daze
 SWAP exchange
-SWARM throng
 SWEAR curse
 SWEAT perspire
 SWINE pigs
@@ -699,8 +684,6 @@ TIRADE rant
 TIRE exhaust
 TOAST browned bread
 TOMATO salad fruit
-TOMORROW day to come
-TONGUE language
 TOOL implement
 TORNADO twister
 TOTAL sum
@@ -723,7 +706,6 @@ TRIANGLE shape
 TRIBE clan
 TRIDENT forked spear
 TRIP stumble
-TRUMPET instrument
 TWINE string
 VETERAN old soldier
 WAGER bet
