@@ -12,10 +12,17 @@ pub type Feedback =
   | not_a_piece(Letters)
   | hinted(Hint)
 
+pub type Screen = lessons | puzzle
+
 pub type App {
   setter: Setter,
+  pub screen: Screen = :lessons,
   pub readonly lesson: Lesson,
   pub readonly attempt: Attempt,
+  // The clue that each of the other lessons was left on.
+  paused: Map<Lesson, Attempt> = Map(),
+  // The number of clues that have been explained in each lesson.
+  explained: Map<Lesson, Int> = Map(),
   pub readonly feedback: Feedback = :new_clue,
   // The number of pieces that the learner has found, in all of their clues.
   pub readonly credit: Int = 0,
@@ -43,6 +50,8 @@ pub fn App.submit(edit self) {
     :already_solved => :already_solved(letters)
     :not_a_piece => :not_a_piece(letters)
   }
+
+  if @feedback is :credited(_) { @count_if_finished() }
 }
 
 // Solvers write their working as in "s(tar)t" or "car + pet".
@@ -53,11 +62,29 @@ fn letters_in(draft: Str) -> Letters {
 }
 
 pub fn App.ask_for_hint(edit self) {
-  if @attempt.hint() is some(hint) { @feedback = :hinted(hint) }
+  hint = @attempt.hint() else return
+  @feedback = :hinted(hint)
+  @count_if_finished()
 }
 
-pub fn App.next_clue(edit self) {
-  @attempt = Attempt.new(@setter.next_clue(@lesson))
+fn App.count_if_finished(edit self) {
+  if @attempt.is_finished() { @explained.increment(@lesson) }
+}
+
+pub fn App.explained_count(self, lesson: Lesson) -> Int { @explained.get(lesson) else 0 }
+
+// Each lesson carries on from where it was left.
+pub fn App.choose_lesson(edit self, lesson: Lesson) {
+  if lesson == @lesson { return }
+  @paused[@lesson] = @attempt
+  @lesson = lesson
+  @start(@paused.swap_remove(lesson) else Attempt.new(@setter.next_clue(lesson)))
+}
+
+pub fn App.next_clue(edit self) { @start(Attempt.new(@setter.next_clue(@lesson))) }
+
+fn App.start(edit self, take attempt: Attempt) {
+  @attempt = attempt
   @feedback = :new_clue
   @draft.clear()
 }

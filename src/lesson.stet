@@ -1,14 +1,14 @@
 // The lessons, from one device at a time to three layers of them.
 import ./search { Shape }
 
-pub table Lesson | title: Str     | summary: Str {
-  joining        | "Joining"      | "Pieces sit side by side: CAR and PET make CARPET."
-  reversing      | "Reversing"    | "A piece runs backward: DRAWER turns into REWARD."
-  wrapping       | "Wrapping"     | "One piece goes inside another: RAT in PIE is PIRATE."
-  trimming       | "Trimming"     | "A piece loses its first or last letter: PLANET, PLANE."
-  anagrams       | "Anagrams"     | "A word of the clue is shuffled: CANOE gives OCEAN."
-  two_deep       | "Two layers"   | "One step feeds the next: RAT, then TAR, then START."
-  three_deep     | "Three layers" | "Work from the inside out, or from the outside in."
+pub table Lesson | key: Char | title: Str     | summary: Str {
+  joining        | '1'       | "Joining"      | "Pieces sit side by side: CAR and PET make CARPET."
+  reversing      | '2'       | "Reversing"    | "A piece runs backward: DRAWER turns into REWARD."
+  wrapping       | '3'       | "Wrapping"     | "One goes inside another: RAT in PIE is PIRATE."
+  trimming       | '4'       | "Trimming"     | "An end letter is dropped: PLANET becomes PLANE."
+  anagrams       | '5'       | "Anagrams"     | "A word of the clue is shuffled: CANOE gives OCEAN."
+  two_deep       | '6'       | "Two layers"   | "One step feeds the next: RAT, then TAR, then START."
+  three_deep     | '7'       | "Three layers" | "Work from the inside out, or from the outside in."
 }
 
 // A lesson's clues use each of its shapes about equally often.

@@ -13,8 +13,9 @@ with Env = FakeEnv.new(),
 test "Esc quits, and the terminal is put back" {
   // If the key were lost, the program would rightly keep running.
   run_as_written()
-  Stdin.after(1s, "?")
+  Stdin.after(1s, "\r?")
   Stdin.after(2s, "\x1b")
+  Stdin.after(3s, "\x1b")
   expect main() == 0 and Terminal.mode is :normal
   expect Stdout.out.contains("Hint:")
 }
@@ -40,7 +41,7 @@ test "it says so if there's no terminal" {
 test "--seed chooses the clues" {
   run_as_written()
   Env.arguments = ["--seed", "1"]
-  Stdin.after(1s, "lair\r")
+  Stdin.after(1s, "\rlair\r")
   Stdin.after(2s, "\x03")
   expect main() == 130 and Stdout.out.contains("That's the answer!")
 }

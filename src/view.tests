@@ -1,6 +1,10 @@
 // A Session runs the view with no terminal. Seed 1 starts with "Left tune den", for L + AIR.
+import ./lesson { Lesson }
 
 const ctrl_n = "\x0e"
+const escape = "\x1b"
+const down = "\x1b[B"
+const up = "\x1b[A"
 
 type Play { app: App, session: ui.Session }
 
@@ -14,9 +18,10 @@ fn Play.press(edit self, keys: Str) -> Text {
   @session.render((edit provider) => with ui.View = edit provider { show(edit @app) }).text()
 }
 
+// Opens the first lesson, and types these keys.
 fn screen_after(keys: Str) -> Text {
   var play = Play.new()
-  play.press(keys)
+  play.press("\r{keys}")
 }
 
 test "a clue starts with nothing solved" {
@@ -57,11 +62,42 @@ test "credit carries on after a clue is finished or skipped" {
 
 test "a small window still has the clue" {
   var play = Play.new(size: (24, 20))
-  screen = play.press("lair\r")
+  screen = play.press("\rlair\r")
   expect screen.contains("Left tune den (4)") and screen.contains("larger window")
 }
 
 test "a screen of any size can be drawn" (columns: u8, rows: u8, hints: u8) {
   var play = Play.new(size: (Int(columns), Int(rows)))
-  _ = play.press("?".repeat(Int(hints) % 7))
+  _ = play.press("")
+  _ = play.press("\r" + "?".repeat(Int(hints) % 7))
+}
+
+test "the first screen has an example and the lessons, and q or Esc quits" {
+  var play = Play.new()
+  screen = play.press("")
+  expect screen.contains("│ rodent │ turned │ inside │ street │")
+  expect Lesson.all.all(lesson => screen.contains(lesson.title) and screen.contains(lesson.summary))
+  _ = play.press(each("q", escape))
+  expect play.session.has_quit()
+}
+
+test "a lesson is chosen by its number or by the arrows" {
+  var play = Play.new()
+  _ = play.press(each("3", "{down}{down}\r"))
+  expect play.app.screen is :puzzle
+    and play.app.attempt.clue.wordplay.recipe is :wrapped(_, _, _, _)
+}
+
+test "a lesson keeps its clue while another is tried" {
+  var play = Play.new()
+  _ = play.press("\rair\r{escape}")
+  _ = play.press("2?{escape}")
+  screen = play.press("{up}\r")
+  expect screen.contains("╰ AIR ─╯") and screen.contains("1 of 3") and screen.contains("Credit 1")
+}
+
+test "a finished clue is counted once" {
+  var play = Play.new()
+  _ = play.press("\r{each("lair\rair\rl\r", "??????", "lair\r????")}??{escape}")
+  expect play.press("\r{escape}").contains("✓ 1")
 }

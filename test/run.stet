@@ -28,6 +28,8 @@ fn main() {
   :started(child) = exec.start(program, options) else panic("it didn't start")
   terminal = Exec.stream(child, :input) else panic("it has no terminal")
   var screen = tui.Pane.new(80, 24, 0)
+  wait_for(terminal, edit screen, "Three layers")
+  terminal.add("\r".bytes)
   wait_for(terminal, edit screen, "0 of 3 pieces")
   terminal.add("qq\r".bytes)
   wait_for(terminal, edit screen, "QQ isn't a piece")
@@ -35,6 +37,8 @@ fn main() {
   wait_for(terminal, edit screen, " definition ")
   wait_for(terminal, edit screen, "Explained!")
   terminal.add("\x1b".bytes)
+  wait_for(terminal, edit screen, "✓ 1")
+  terminal.add("q".bytes)
 
   // Read to the end, since it can't end while the terminal's buffer is full.
   while tasks.limit_waits(10s, () => terminal.next()) is not none {}
