@@ -12,7 +12,7 @@ pub type Feedback =
   | not_a_piece(Letters)
   | hinted(Hint)
 
-pub type Screen = lessons | puzzle
+pub type Screen = lessons | puzzle | crib
 
 pub type App {
   setter: Setter,

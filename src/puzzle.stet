@@ -75,7 +75,7 @@ fn guess_line(edit app: App) {
 
   if is_finished {
     if ui.is_pressed(:enter) { app.next_clue() }
-    key_bar([("Enter", "next clue"), ("Esc", "lessons")])
+    key_bar([("Enter", "next clue"), ("Tab", "crib sheet"), ("Esc", "lessons")])
   } else {
     // The input would take a question mark as text.
     ui.intercept_keys(event => {
@@ -85,8 +85,15 @@ fn guess_line(edit app: App) {
     })
 
     if ui.is_pressed(:char('n'), mods: :ctrl) { app.next_clue() }
-    key_bar([("Enter", "try it"), ("?", "hint"), ("Ctrl-N", "skip"), ("Esc", "lessons")])
+    key_bar([
+      ("Enter", "try it"),
+      ("?", "hint"),
+      ("Ctrl-N", "skip"),
+      ("Tab", "crib sheet"),
+      ("Esc", "lessons"),
+    ])
   }
 
+  if ui.is_pressed(:tab) { app.screen = :crib }
   if ui.is_pressed(:escape) { app.screen = :lessons }
 }

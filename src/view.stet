@@ -1,6 +1,7 @@
 // Shows whichever screen the learner is on.
 import extra/term_ui as ui
 import ./app { App }
+import ./crib
 import ./menu
 import ./puzzle
 
@@ -9,5 +10,6 @@ pub fn show(edit app: App) {
   ui.column(height: :fill, padding: (1, 0), () => match app.screen {
     :lessons => menu.show(edit app)
     :puzzle => puzzle.show(edit app)
+    :crib => crib.show(edit app)
   })
 }

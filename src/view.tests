@@ -70,6 +70,7 @@ test "a screen of any size can be drawn" (columns: u8, rows: u8, hints: u8) {
   var play = Play.new(size: (Int(columns), Int(rows)))
   _ = play.press("")
   _ = play.press("\r" + "?".repeat(Int(hints) % 7))
+  _ = play.press("\t")
 }
 
 test "the first screen has an example and the lessons, and q or Esc quits" {
@@ -100,4 +101,18 @@ test "a finished clue is counted once" {
   var play = Play.new()
   _ = play.press("\r{each("lair\rair\rl\r", "??????", "lair\r????")}??{escape}")
   expect play.press("\r{escape}").contains("✓ 1")
+}
+
+test "the crib sheet has the signals and the shorthand, and keeps what was being typed" {
+  var play = Play.new(size: (80, 40))
+  screen = play.press("\rai\t")
+  expect screen.contains("returning, backward") and screen.contains("street ST")
+  _ = play.press(each("\t", escape))
+  expect play.press("r\r").contains("╰ AIR ─╯")
+}
+
+test "the crib sheet scrolls to its end" {
+  var play = Play.new()
+  expect not play.press("\r\t").contains("hospital H")
+  expect play.press(down.repeat(20)).contains("hospital H")
 }
