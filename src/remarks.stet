@@ -1,43 +1,67 @@
 // What the tutor says after each move.
 import extra/tui { Color, Run, Style }
 import ./app { Feedback }
-import ./attempt { Attempt }
+import ./attempt { Attempt, Hint }
+import ./clue { Clue, capitalized }
+import ./stock
 import ./working
 
 pub fn about(feedback: Feedback, attempt: Attempt) -> List<Run> {
-  if attempt.is_finished() {
-    pieces = attempt.clue.wordplay.layers().size
-    share = if attempt.credit() == pieces {
-      "all {pieces}"
-    } else {
-      "{attempt.credit()} of the {pieces}"
-    }
-
-    return remark(:green, "Explained!", "You found {share} pieces yourself.")
-  }
+  if attempt.is_finished() { return summing_up(attempt) }
 
   match feedback {
-    :new_clue => [
-      Run {
-        text: "One end of the clue defines the answer, and the rest builds it. Type any piece that you spot, in any order.",
-      },
-    ]
+    :new_clue => remark(
+      :usual,
+      "Type any piece that you spot,",
+      "in any order. One end of the clue defines the answer, and the rest builds it.",
+    )
     :credited(letters) if letters == attempt.clue.answer =>
       remark(:green, "That's the answer!", "Now explain it, by finding the pieces that build it.")
     :credited(letters) => remark(:green, "Yes!", "{letters.utf8_lossy()} is one of the pieces.")
     :already_solved(letters) =>
       remark(:usual, "Already solved.", "{letters.utf8_lossy()} is in the diagram.")
-    :not_a_piece(letters) =>
-      remark(:yellow, "Not this time.", "{letters.utf8_lossy()} isn't a piece of this clue.")
-    :hinted(hint) if hint.is_revealed =>
-      remark(:cyan, "Hint:", "that piece is {hint.piece.text()}.")
-    :hinted(hint) => {
-      size = hint.piece.letters.size.with_noun("letter", "letters")
-      remark(:cyan, "Hint:", "try ")
-        + working.explanation(attempt, hint.piece)
-        + [Run { text: " ({size}). Press ? again to be told." }]
-    }
+    :not_a_piece(letters) => about_miss(letters, attempt.clue)
+    :hinted(hint) => about_hint(hint, attempt)
   }
+}
+
+fn summing_up(attempt: Attempt) -> List<Run> {
+  (found, pieces) = (attempt.credit(), attempt.clue.wordplay.layers().size)
+  share = if found == pieces { "all {pieces}" } else { "{found} of the {pieces}" }
+  definition =
+    "“{capitalized(attempt.clue.definition.words)}” defines {attempt.clue.wordplay.text()}."
+  remark(:green, "Explained!", "{definition} You found {share} pieces yourself.")
+}
+
+// A wrong guess is often a sensible one, and a beginner should hear that.
+fn about_miss(letters: [u8], clue: Clue) -> List<Run> {
+  guess = letters.utf8_lossy()
+  if stock.cues(letters).first_where(cue => has_phrase(clue, cue)) is some(cue) {
+    remark(:yellow, "Good thought.", "“{cue}” can be {guess}, but it isn't here.")
+  } else if has_phrase(clue, guess) {
+    remark(
+      :yellow,
+      "That's a word of the clue.",
+      "Type the letters that it stands for or helps to make.",
+    )
+  } else {
+    remark(:yellow, "Not this time.", "{guess} isn't a piece of this clue.")
+  }
+}
+
+fn has_phrase(clue: Clue, phrase: Str) -> Bool {
+  " {clue.text()} ".lower_ascii().contains(" {phrase} ".lower_ascii())
+}
+
+fn about_hint(hint: Hint, attempt: Attempt) -> List<Run> {
+  if hint.is_revealed {
+    return remark(:cyan, "Hint:", "that piece is {hint.piece.text()}.")
+  }
+
+  size = hint.piece.letters.size.with_noun("letter", "letters")
+  remark(:cyan, "Hint:", "try ")
+    + working.explanation(attempt, hint.piece)
+    + [Run { text: " ({size}). Press ? again to be told." }]
 }
 
 fn remark(color: Color, opening: Str, rest: Str) -> List<Run> {

@@ -116,3 +116,9 @@ test "the crib sheet scrolls to its end" {
   expect not play.press("\r\t").contains("hospital H")
   expect play.press(down.repeat(20)).contains("hospital H")
 }
+
+test "a sensible miss is told apart from a wild one, and earns nothing" {
+  expect screen_after("tune\r").contains("That's a word of the clue.")
+  expect screen_after("une\r").contains("UNE isn't a piece")
+  expect screen_after("{each("tune", "une")}\r").contains("Credit 0")
+}

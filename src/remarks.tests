@@ -1,0 +1,15 @@
+import ./samples { start_after }
+
+fn said(feedback: Feedback, moves: Str) -> Text {
+  about(feedback, start_after(moves)).map(run => copy run.text).join("")
+}
+
+test "another meaning of a cue is a good thought" {
+  expect said(:not_a_piece(copy "MOUSE".bytes), "")
+    == "Good thought. “rodent” can be MOUSE, but it isn't here."
+}
+
+test "a finished clue is summed up with its definition" {
+  expect said(:new_clue, "START TAR ? ? RAT")
+    == "Explained! “Begin” defines START. You found 3 of the 4 pieces yourself."
+}
