@@ -10,9 +10,6 @@ import ./working
 // those layers takes a row above the words and a row below.
 type Block { frame: Frame, depth: Size }
 
-// The deepest clue has three layers of wordplay around a plain piece.
-pub const max_rows = 9
-
 // Returns none if it's too wide even with no padding in its boxes.
 pub fn draw(attempt: Attempt, max_columns: Size) -> Frame? {
   for padding in [1, 0] {
@@ -21,6 +18,13 @@ pub fn draw(attempt: Attempt, max_columns: Size) -> Frame? {
   }
 
   none
+}
+
+// The clue stays on the same row while the diagram grows above and below it. A diagram that
+// doesn't fit is left out, since part of one would mislead.
+pub fn put_centered(edit frame: Frame, picture: Frame) {
+  if picture.columns > frame.columns or picture.rows > frame.rows { return }
+  frame.put_frame((frame.columns - picture.columns) / 2, (frame.rows - picture.rows) / 2, picture)
 }
 
 fn whole_clue(attempt: Attempt, padding: Size) -> Block {

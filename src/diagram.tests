@@ -95,13 +95,13 @@ test "each box holds just its piece's words" (seed: Int, lesson: Lesson, moves: 
   expect draw(attempt, 78) is some(frame) and boxes_in(frame) == expected.sorted()
 }
 
-test "finished clues fit a terminal of 80 columns" {
+test "finished clues fit a terminal of 80 by 24" {
   set_time_limit(120s)
   lesson = each(Lesson.all)
   var setter = Setter.new(1)
   for _ in 0..100 {
     var attempt = Attempt.new(setter.next_clue(lesson))
     while attempt.hint() is not none {}
-    expect draw(attempt, 78) is some(frame) and frame.rows <= max_rows
+    expect draw(attempt, 78) is some(frame) and frame.rows <= 9
   }
 }

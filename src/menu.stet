@@ -5,16 +5,18 @@ import ./app { App }
 import ./attempt { Attempt }
 import ./bars { header, key_bar }
 import ./clue { Clue, Definition }
+import ./diagram
 import ./lesson { Lesson }
 import ./piece { Signal }
-import ./puzzle
 
 const introduction = "A cryptic clue says the same word twice. One end defines it, and the rest tells you how to build it from smaller pieces. You type the pieces."
 
 pub fn show(edit app: App) {
   header(app, "")
   ui.text(introduction)
-  puzzle.clue_diagram(worked_example())
+  ui.canvas((edit frame) => if diagram.draw(worked_example(), frame.columns) is some(picture) {
+    diagram.put_centered(edit frame, picture)
+  })
 
   lessons = Lesson.all
   chosen = ui.list("lessons", lessons.size, Int(app.lesson), height: :fixed(lessons.size), at => {

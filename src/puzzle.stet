@@ -5,6 +5,7 @@ import ./app { App }
 import ./attempt { Attempt }
 import ./bars { dim, header, key_bar }
 import ./diagram
+import ./piece { Piece }
 import ./remarks
 import ./working
 
@@ -13,53 +14,55 @@ const letters_width = 10
 
 pub fn show(edit app: App) {
   header(app, app.lesson.title)
-  clue_diagram(app.attempt)
-  working_list(app.attempt)
+  clue_and_working(app.attempt)
   ui.column(height: :fixed(2), () => ui.styled_text(remarks.about(app.feedback, app.attempt)))
   guess_line(edit app)
 }
 
-// The clue stays on one row while the diagram grows above and below it.
-pub fn clue_diagram(attempt: Attempt) {
+// A small window keeps the diagram if that fits, and otherwise the working.
+fn clue_and_working(attempt: Attempt) {
   ui.with_size((columns, rows) => {
-    if diagram.draw(attempt, columns) is some(picture) and picture.rows <= rows {
-      ui.canvas((edit frame) => {
-        frame.put_frame((columns - picture.columns) / 2, (rows - 1) / 2 - picture.rows / 2, picture)
-      })
+    working_rows = attempt.clue.wordplay.layers().size + 2
+    if diagram.draw(attempt, columns) is some(picture) and picture.rows < rows {
+      ui.canvas((edit frame) => diagram.put_centered(edit frame, picture))
+      if picture.rows + working_rows <= rows {
+        working_panel(attempt, :fixed(working_rows))
+      } else {
+        ui.label(progress(attempt), style: dim)
+      }
     } else {
       ui.text("{attempt.clue.text()} ({attempt.clue.answer.size})", style: Style { bold: true })
       ui.text("The diagram needs a larger window.", style: dim)
+      working_panel(attempt, :fill)
     }
   })
 }
 
-fn working_list(attempt: Attempt) {
+fn working_panel(attempt: Attempt, height: ui.Length) {
+  shown = attempt.clue.wordplay.layers().filter(piece => working.is_shown(attempt, piece))
+  ui.panel(progress(attempt), height: height, padding: (1, 0), border_style: dim, () => {
+    ui.scroll_list("working", shown.size, follows_end: true, takes_focus: false, at => {
+      working_row(attempt, shown[at])
+    })
+  })
+}
+
+fn progress(attempt: Attempt) -> Text {
   layers = attempt.clue.wordplay.layers()
   solved = layers.count(piece => attempt.is_solved(piece))
-  dots = "● ".repeat(solved) + "○ ".repeat(layers.size - solved)
-  ui.panel(
-    "{dots}{solved} of {layers.size} pieces",
-    height: :fixed(layers.size + 2),
-    padding: (1, 0),
-    border_style: dim,
-    () => {
-      for piece in layers.filter(layer => working.is_shown(attempt, layer)) {
-        ui.row(() => {
-          ui.styled_text(
-            working.spelling(attempt, piece),
-            wraps: false,
-            width: :fixed(letters_width),
-          )
-          ui.styled_text(working.explanation(attempt, piece), wraps: false, width: :fill)
-          if attempt.typed.has(piece.letters) {
-            ui.label(" +1", style: Style { color: :green })
-          } else {
-            ui.label(" hint", style: dim)
-          }
-        })
-      }
-    },
-  )
+  "{"● ".repeat(solved)}{"○ ".repeat(layers.size - solved)}{solved} of {layers.size} pieces"
+}
+
+fn working_row(attempt: Attempt, piece: Piece) {
+  ui.row(() => {
+    ui.styled_text(working.spelling(attempt, piece), wraps: false, width: :fixed(letters_width))
+    ui.styled_text(working.explanation(attempt, piece), wraps: false, width: :fill)
+    if attempt.typed.has(piece.letters) {
+      ui.label(" +1", style: Style { color: :green })
+    } else {
+      ui.label(" hint", style: dim)
+    }
+  })
 }
 
 fn guess_line(edit app: App) {

@@ -60,10 +60,11 @@ test "credit carries on after a clue is finished or skipped" {
   expect screen_after("l\r{ctrl_n}").contains("Credit 1")
 }
 
-test "a small window still has the clue" {
+test "a small window still has the clue and the working" {
   var play = Play.new(size: (24, 20))
   screen = play.press("\rlair\r")
   expect screen.contains("Left tune den (4)") and screen.contains("larger window")
+  expect screen.contains("│ LAIR")
 }
 
 test "a screen of any size can be drawn" (columns: u8, rows: u8, hints: u8) {
@@ -121,4 +122,56 @@ test "a sensible miss is told apart from a wild one, and earns nothing" {
   expect screen_after("tune\r").contains("That's a word of the clue.")
   expect screen_after("une\r").contains("UNE isn't a piece")
   expect screen_after("{each("tune", "une")}\r").contains("Credit 0")
+}
+
+test "a short window keeps the diagram, and drops the working" {
+  var play = Play.new(size: (80, 14))
+  screen = play.press("\rlair\rair\r")
+  expect screen.contains("╰ AIR ─╯") and screen.contains("2 of 3 pieces")
+  expect not screen.contains("another way to say")
+}
+
+test "a terminal of 80 by 24 has room for the diagram and the working" (seed: Int, lesson: Lesson) {
+  var play = Play.new(seed)
+  screen = play.press("{lesson.key}" + "?".repeat(12))
+  expect screen.contains("Explained!") and screen.contains("definition")
+  expect screen.count(" hint  │") == play.app.attempt.clue.wordplay.layers().size
+}
+
+type Move = hint | type_piece(u8) | miss
+type Moves = List<Move> where it.size <= 16
+
+// The words on the screen that are all in capitals, which is how it spells a piece.
+fn spelled_out(screen: Str) -> List<Text> {
+  words = screen.split_in(ascii_set_where(byte => byte is not 'A'..='Z' | 'a'..='z')).list()
+  words.filter(word => word != "" and word == word.upper_ascii()).map(word => copy word)
+}
+
+test "the screen spells just the pieces that are solved" (seed: Int, lesson: Lesson, moves: Moves) {
+  var play = Play.new(seed), typed = Set<Text>(), told = Set<Text>()
+  _ = play.press("{lesson.key}")
+  clue = copy play.app.attempt.clue
+  pieces = clue.wordplay.layers().map(piece => piece.text())
+  for move in moves {
+    if typed.size + told.size == pieces.size { break }
+    screen = match move {
+      :hint => play.press("?")
+      :miss => play.press("q1\r")
+      :type_piece(at) => {
+        piece = pieces[at % pieces.size]
+        if not told.has(piece) { typed.add(piece) }
+        play.press("{piece.lower_ascii()}\r")
+      }
+    }
+
+    if play.app.feedback is :hinted(hint) and hint.is_revealed { told.add(hint.piece.text()) }
+
+    // The key bar has an N, in Ctrl-N.
+    spelled = spelled_out(screen.replace("Ctrl-N", ""))
+    for piece in pieces {
+      expect spelled.has(piece) == (typed.has(piece) or told.has(piece))
+    }
+
+    expect screen.contains("Credit {typed.size}")
+  }
 }
