@@ -48,14 +48,7 @@ fn segments(piece: Piece) -> List<(List<u8>, Piece)> {
 // Says how a piece is made, as in: RAT backward, because of “turned”.
 pub fn explanation(attempt: Attempt, piece: Piece) -> List<Run> {
   match piece.recipe {
-    :stands_for(cue) => {
-      is_short = stock.abbreviations.any(entry => entry.letters == piece.letters)
-      [
-        plain(
-          if is_short { "crossword shorthand for “{cue}”" } else { "another way to say “{cue}”" }
-        ),
-      ]
-    }
+    :stands_for(cue) => [plain(cue_explanation(cue, piece.letters))]
     :as_written => [plain("the letters of “{piece.wording()}”, just as they are")]
     :changed(change, signal, source) => [
       mention(attempt, source),
@@ -74,6 +67,12 @@ pub fn explanation(attempt: Attempt, piece: Piece) -> List<Run> {
       plain(reason(signal)),
     ]
   }
+}
+
+fn cue_explanation(cue: Str, letters: [u8]) -> Text {
+  if cue.strip_suffix(" perhaps") is some(example) { return "what “{example}” is an example of" }
+  is_shorthand = stock.abbreviations.any(entry => entry.letters == letters)
+  if is_shorthand { "crossword shorthand for “{cue}”" } else { "another way to say “{cue}”" }
 }
 
 pub table effect(change: Change) -> Str {

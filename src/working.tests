@@ -1,4 +1,4 @@
-import ./samples { after, start_after, start_wordplay }
+import ./samples { start_after, start_wordplay }
 
 fn text_of(runs: [Run]) -> Text { runs.map(run => copy run.text).join("") }
 
@@ -34,4 +34,8 @@ test "the answer's letters take the colors of the solved pieces, and no others" 
   expect answer_colors("START") == [:green, :green, :green]
   expect answer_colors("START TAR") == [:green, :magenta, :green]
   expect answer_colors("START TAR ST") == [:cyan, :magenta, :cyan]
+}
+
+test "a cue that ends in perhaps is explained as an example" {
+  expect cue_explanation("Mars perhaps", "PLANET") == "what “Mars” is an example of"
 }

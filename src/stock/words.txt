@@ -191,7 +191,7 @@ EARN deserve
 EARNEST sincere
 EARTH planet
 EASE comfort
-EASTERN oriental
+EASTERN toward sunrise
 EDGE border
 EDIT revise
 EDITOR newspaper boss
