@@ -15,3 +15,18 @@
 5. The diagram puts each piece around exactly the clue words that it explains.
 6. A clue is fair: its words reach the answer in just one way, so a piece that I got by reading it
    correctly is never turned down.
+
+## Other rules
+- Each piece that the learner types is one credit, even after a hint has outlined it. One whose
+  letters a hint has revealed earns none. Misses, hints and skips cost nothing.
+- Case doesn't matter in a guess, and nor do spaces, parentheses, + or -.
+- The word that an anagram shuffles is a piece too. It's always in the clue, and never a synonym.
+- The definition is marked when the answer is found or outlined, and no earlier hint points to it.
+- The number of pieces is shown from the start. The crib sheet and the first screen's examples are
+  the same for every clue, so they don't count as giving a piece away.
+- A clue has at most 48 characters and one piece of a single letter, and no two of its pieces have
+  the same letters. None just adds S, D, ED, R or ER to a piece.
+- An answer isn't used again until a lesson has run out of unused ones.
+- Each lesson keeps its clue while the learner tries another. Nothing is saved between runs.
+- A small window drops the list of pieces if that makes room for the diagram, and otherwise drops
+  the diagram.
