@@ -24,8 +24,8 @@
 - The definition is marked when the answer is found or outlined, and no earlier hint points to it.
 - The number of pieces is shown from the start. The crib sheet and the first screen's examples are
   the same for every clue, so they don't count as giving a piece away.
-- A clue has at most 48 characters and one piece of a single letter, and no two of its pieces have
-  the same letters. None just adds S, D, ED, R or ER to a piece.
+- A clue has at most 48 characters, and at most one piece of a single letter. No two of its pieces
+  have the same letters, and its wordplay never just adds S, D, ED, R or ER to a stock word.
 - An answer isn't used again until a lesson has run out of unused ones.
 - Each lesson keeps its clue while the learner tries another. Nothing is saved between runs.
 - A small window drops the list of pieces if that makes room for the diagram, and otherwise drops
