@@ -1,5 +1,6 @@
-import ./piece
-import ./samples { after, start_clue }
+import ./app { App }
+import ./piece { Signal }
+import ./samples { after, before, start_clue }
 
 fn first_clues(seed: Int, lesson: Lesson, count: Size) -> List<Clue> {
   var setter = Setter.new(seed)
@@ -34,8 +35,8 @@ test "every clue that can be assembled reads back to its answer" {
   }
 }
 
-fn clue_for(definition: Str, wordplay: Piece) -> Clue {
-  Clue.of(wordplay.letters, Definition { words: definition, side: :before }, wordplay)
+fn clue_for(definition: Str, wordplay: Piece, side: Side = :before) -> Clue {
+  Clue.of(wordplay.letters, Definition { words: definition, side }, wordplay)
     else panic("its pieces all differ")
 }
 
@@ -44,6 +45,67 @@ test "a clue with a second reading is unfair" {
   tamp = piece.wrap(after("swallowing"), tap, piece.stands_for("male", "M"), 2)
   expect not is_fair(clue_for("postage", piece.join(after(""), south, tamp)))
   expect is_fair(start_clue())
+}
+
+fn reversal(signal: Signal, cue: Str, letters: Str) -> Piece {
+  piece.reverse(signal, piece.stands_for(cue, letters))
+}
+
+test "a clue with a second answer is unfair" {
+  (text, clue) = each(
+    (
+      "Celebrity retreating rodents",
+      clue_for("celebrity", reversal(before("retreating"), "rodents", "RATS")),
+    ),
+    (
+      "Roles sent back belt",
+      clue_for("belt", reversal(after("sent back"), "roles", "PARTS"), :after),
+    ),
+    (
+      "Hand over retreating despised",
+      clue_for("hand over", reversal(before("retreating"), "despised", "REVILED")),
+    ),
+  )
+
+  expect clue.text() == text and not is_fair(clue)
+}
+
+fn expect_fair(clue: Clue, text: Str, pieces: Str) {
+  expect clue.text() == text and is_fair(clue) and not is_dull(clue.wordplay)
+  expect clue.wordplay.layers().map(layer => layer.text()).join(" ") == pieces
+}
+
+test "a reversal or a trim with one answer is fair" {
+  star = reversal(after("turned"), "rodents", "RATS")
+  expect_fair(clue_for("celebrity", star), "Celebrity rodents turned", "RATS STAR")
+
+  meet = reversal(before("returning"), "swarm", "TEEM")
+  expect_fair(clue_for("encounter", meet, :after), "Returning swarm encounter", "TEEM MEET")
+
+  reed = reversal(before("backward"), "stag perhaps", "DEER")
+  greed = piece.join(after(""), piece.stands_for("good", "G"), reed)
+  expect_fair(clue_for("avarice", greed), "Avarice good backward stag perhaps", "G DEER REED GREED")
+
+  rail = piece.behead(after("beheaded"), piece.stands_for("path", "TRAIL"))
+  expect_fair(clue_for("bar", rail, :after), "Path beheaded bar", "TRAIL RAIL")
+}
+
+test "Reversing sets clues with one answer, and some are plain reversals" {
+  var app = App.new(each(1..=20)), plain = 0
+  app.choose_lesson(:reversing)
+  for _ in 0..30 {
+    clue = copy app.attempt.clue
+    text = clue.text()
+    answers = stock.words
+      .map(word => word.letters)
+      .filter(word => word.size == clue.answer.size and reader.count_readings(text, word) > 0)
+
+    expect answers == [clue.answer]
+    if clue.wordplay.recipe is :changed(:reverse, _, _) { plain += 1 }
+    app.next_clue()
+  }
+
+  expect plain > 1
 }
 
 test "a clue that prints one of its own pieces is unfair" {
