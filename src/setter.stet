@@ -18,6 +18,13 @@ pub fn Setter.new(seed: i128) -> Setter { Setter { rng: random.new(seed) } }
 pub fn Setter.next_clue(edit self, lesson: Lesson) -> Clue {
   claim is_fair(result)
 
+  // Of all the letters that would fit, the clue's words reach only its answer, and in just one way.
+  claim every letters: Letters {
+    if letters.size == result.answer.size {
+      reader.count_readings(result.text(), letters) == if letters == result.answer { 1 } else { 0 }
+    }
+  }
+
   if @unused_clue(lesson) is some(clue) { return clue }
   @used_answers.clear()
   @unused_clue(lesson) else panic("the stock has clues for every lesson")
