@@ -1,12 +1,26 @@
-// Reads a clue's text as a solver would, knowing only the stock and the answer.
+// Reads a clue's text as a solver would, knowing only the stock and the answer's length.
+//
+// "A turned B" can mean that A defines B's reversal, or that B defines A's. If both are words, a
+// learner could reach a correct answer that the setter didn't have in mind.
 //
 // "A in B C" can mean that A goes in B, or that it goes in B and C together. If both reach the
 // answer, a learner could type a correct piece that the setter didn't have in mind.
-import ./piece { Change, Side }
+import ./piece { Change, Letters, Side }
 import ./stock { Device }
+
+// Every answer of this size that the text leads to.
+pub fn answers(text: Str, size: Size) -> List<Letters> {
+  claim every letters: Letters {
+    if letters.size == size and count_readings(text, letters) != 0 { result.has(letters) }
+  }
+
+  stock.letters_of_size(size).filter(letters => count_readings(text, letters) != 0)
+}
 
 // The number of ways that this text is a definition and wordplay for the answer.
 pub fn count_readings(text: Str, answer: [u8]) -> Int {
+  claim if stock.cues(answer).is_empty() { result == 0 }
+
   lower = text.lower_ascii()
   words = lower.words().list()
   var count = 0

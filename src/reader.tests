@@ -25,3 +25,32 @@ test "a signal that works on either of two spans has two readings" {
   // M in (PART reversed), or (M in PART) reversed.
   expect readings("Vagrant male within role turned", "TRAMP") == 2
 }
+
+fn answers_to(text: Str, size: Size) -> Text {
+  answers(text, size).map(letters => letters.utf8_lossy()).join(" ")
+}
+
+test answers_to {
+  "Celebrity retreating rodents", 4       => "RATS STAR"
+  "Roles sent back belt", 5               => "PARTS STRAP"
+  "Hand over retreating despised", 7      => "DELIVER REVILED"
+  "Celebrity rodents turned", 4           => "STAR"
+  "Celebrity rodents turned", 5           => ""
+  "Returning swarm encounter", 4          => "MEET"
+  "Avarice good backward stag perhaps", 5 => "GREED"
+  "Path beheaded bar", 4                  => "RAIL"
+  "", 4                                   => ""
+}
+
+test "a trim or an anagram is tried on either side of its signal, with either end defining" {
+  expect answers_to(each("Bar beheaded path", "Path headless bar"), 4) == "RAIL"
+  expect answers_to(each("Aircraft unfinished Mars perhaps", "Mars perhaps endless aircraft"), 5)
+    == "PLANE"
+
+  expect answers_to(each("Sea cooked canoe", "Canoe mixed sea"), 5) == "OCEAN"
+}
+
+test "a definition is tried in each of its meanings" {
+  expect answers_to("Fruit mixed lemon", 5) == "MELON"
+  expect answers_to("Fruit mixed pager", 5) == "GRAPE"
+}

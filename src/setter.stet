@@ -64,7 +64,10 @@ fn assemble(answer: Entry, shape: Shape, edit rng: Rng) -> Clue? {
 }
 
 fn is_fair(clue: Clue) -> Bool {
-  not gives_piece_away(clue) and reader.count_readings(clue.text(), clue.answer) == 1
+  text = clue.text()
+  not gives_piece_away(clue)
+    and reader.count_readings(text, clue.answer) == 1
+    and reader.answers(text, clue.answer.size) == [clue.answer]
 }
 
 // Whether a word of the clue happens to spell a piece that the learner has to work out.

@@ -13,8 +13,8 @@ test "a seed always gives the same clues, and another gives others" {
   expect first_clues(1, lesson, 3) != first_clues(2, lesson, 3)
 }
 
-test "each lesson has at least 50 answers before one comes up again" {
-  expect Set.of(first_clues(7, each(Lesson.all), 50).map(clue => clue.answer)).size == 50
+test "each lesson has at least 150 answers before one comes up again" {
+  expect Set.of(first_clues(7, each(Lesson.all), 150).map(clue => clue.answer)).size == 150
 }
 
 test "a lesson starts over when every answer has been used" {

@@ -39,6 +39,15 @@ fn parse(file: [u8]) -> List<Entry> {
 // The words that can stand for these letters in a clue. Most letters have none.
 pub fn cues(letters: [u8]) -> [Text] { cues_by_letters.get(letters) else [] }
 
+// All the letters of this size that a cue can stand for.
+pub fn letters_of_size(size: Size) -> List<Letters> {
+  claim every letters: Letters {
+    if letters.size == size and not cues(letters).is_empty() { result.has(letters) }
+  }
+
+  cues_by_letters.keys().filter(letters => letters.size == size)
+}
+
 // The words whose letters can be shuffled into these. A reversal isn't an anagram.
 pub fn anagrams(letters: [u8]) -> List<Letters> {
   same_letters = fodder_by_sorted_letters.get(letters.sorted()) else return []
