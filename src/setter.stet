@@ -37,30 +37,29 @@ fn Setter.unused_clue(edit self, lesson: Lesson) -> Clue? {
     for at in shuffled(List.filled_by(stock.words.size, i => i), edit @rng) {
       answer = stock.words[at]
       if @used_answers.has(answer.letters) { continue }
-      clue = assemble(answer, shape, edit @rng) else continue
-      if clue.text().size > max_clue_size or is_dull(clue.wordplay) or not is_fair(clue) {
-        continue
-      }
+      for clue in assemble(answer, shape, edit @rng) {
+        if clue.text().size > max_clue_size or is_dull(clue.wordplay) or not is_fair(clue) {
+          continue
+        }
 
-      @used_answers.add(answer.letters)
-      return clue
+        @used_answers.add(answer.letters)
+        return clue
+      }
     }
   }
 
   none
 }
 
-// Makes one try at a clue for this answer.
-fn assemble(answer: Entry, shape: Shape, edit rng: Rng) -> Clue? {
-  claim if result is some(clue) { clue.answer == answer.letters }
+// Makes one try at wordplay for this answer, and puts the definition at each end of it in turn.
+// Only one may be fair: "celebrity rodents turned" is, but "rodents turned celebrity" isn't.
+fn assemble(answer: Entry, shape: Shape, edit rng: Rng) -> List<Clue> {
+  claim every clue in result { clue.answer == answer.letters }
 
-  wordplay = try search.find(shape, answer.letters, edit rng)
-  definition = Definition {
-    words: rng.choice(answer.cues) else panic("every entry has a cue"),
-    side: if rng.chance(0.5) { Side.before } else { :after },
-  }
-
-  Clue.of(answer.letters, definition, wordplay)
+  wordplay = search.find(shape, answer.letters, edit rng) else return []
+  words = rng.choice(answer.cues) else panic("every entry has a cue")
+  sides: [Side; 2] = if rng.chance(0.5) { [:before, :after] } else { [:after, :before] }
+  sides.filter_map(side => Clue.of(answer.letters, Definition { words, side }, wordplay))
 }
 
 fn is_fair(clue: Clue) -> Bool {

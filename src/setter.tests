@@ -24,13 +24,21 @@ test "a lesson starts over when every answer has been used" {
   expect setter.used_answers.keys() == [clue.answer]
 }
 
+test "a lesson doesn't start over while a plain reversal is unused" (seed: Int) {
+  // In this lesson, KEEP can only be made from PEEK.
+  used_answers = Set.of(stock.words.map(word => word.letters).filter(word => word != "KEEP".bytes))
+  var setter = Setter { rng: random.new(seed), used_answers }
+  expect setter.next_clue(:reversing).answer == "KEEP".bytes
+}
+
 test "every clue that can be assembled reads back to its answer" {
   set_time_limit(120s)
   var rng = random.new(1)
   for shape in each(Lesson.all).shapes() {
     for answer in stock.words {
-      clue = assemble(answer, shape, edit rng) else continue
-      expect reader.count_readings(clue.text(), answer.letters) >= 1
+      for clue in assemble(answer, shape, edit rng) {
+        expect reader.count_readings(clue.text(), answer.letters) >= 1
+      }
     }
   }
 }
