@@ -1,9 +1,7 @@
 # Notes
 
 ## Open questions
-- Does typing the answer end a clue? SPEC.md's learner can see an answer and still not explain it,
-  so here it doesn't. The answer earns credit like any piece, and the clue is finished when every
-  piece is solved.
+None.
 
 ## Rules that must always hold
 1. The wordplay makes exactly the letters of the answer.
@@ -20,6 +18,7 @@
 7. Every lesson has well over a hundred answers.
 
 ## Other rules
+- Typing the answer earns its credit like any piece. The clue ends only when every piece is solved.
 - Each piece that the learner types is one credit, even after a hint has outlined it. One whose
   letters a hint has revealed earns none. Misses, hints and skips cost nothing.
 - Case doesn't matter in a guess, and nor do spaces, parentheses, + or -.
