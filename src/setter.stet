@@ -18,6 +18,15 @@ pub fn Setter.new(seed: i128) -> Setter { Setter { rng: random.new(seed) } }
 pub fn Setter.next_clue(edit self, lesson: Lesson) -> Clue {
   claim is_fair(result)
 
+  // The limit is written out, so that a change to the constant can't move it unnoticed.
+  claim result.text().size <= 48
+  claim result.wordplay.all_layers().count(layer => layer.letters.size == 1) <= 1
+
+  // The answer is a new one, unless the record of used answers has just been started again.
+  claim @used_answers.has(result.answer)
+  claim @used_answers.size == 1
+    or (not (old @used_answers).has(result.answer) and @used_answers.has_all(old @used_answers))
+
   // Of all the letters that would fit, the clue's words reach only its answer, and in just one way.
   claim every letters: Letters {
     if letters.size == result.answer.size {
@@ -31,7 +40,9 @@ pub fn Setter.next_clue(edit self, lesson: Lesson) -> Clue {
 }
 
 fn Setter.unused_clue(edit self, lesson: Lesson) -> Clue? {
-  claim if result is some(clue) { is_fair(clue) }
+  claim if result is some(clue) {
+    is_fair(clue) and clue.text().size <= max_clue_size and not is_dull(clue.wordplay)
+  }
 
   for shape in shuffled(lesson.shapes(), edit @rng) {
     for at in shuffled(List.filled_by(stock.words.size, i => i), edit @rng) {

@@ -17,6 +17,10 @@ test "each lesson has at least 150 answers before one comes up again" {
   expect Set.of(first_clues(7, each(Lesson.all), 150).map(clue => clue.answer)).size == 150
 }
 
+test "the longest clues have exactly 48 characters" {
+  expect first_clues(1, :three_deep, 100).map(clue => clue.text().char_count()).max() == 48
+}
+
 test "a lesson starts over when every answer has been used" {
   used_answers = Set.of(stock.words.map(word => word.letters))
   var setter = Setter { rng: random.new(1), used_answers }
@@ -121,8 +125,11 @@ test "a clue that prints one of its own pieces is unfair" {
   expect gives_piece_away(clue_for("unused", piece.join(after(""), initial, ton)))
 }
 
+fn hear_plus(ending: Str) -> Piece {
+  piece.join(after(""), piece.stands_for("listen to", "HEAR"), piece.stands_for("unused", ending))
+}
+
 test "an ending on a word is dull" {
-  heard =
-    piece.join(after(""), piece.stands_for("listen to", "HEAR"), piece.stands_for("daughter", "D"))
-  expect is_dull(heard) and not is_dull(start_clue().wordplay)
+  expect is_dull(hear_plus(each("S", "D", "ED", "R", "ER")))
+  expect not is_dull(hear_plus("T")) and not is_dull(start_clue().wordplay)
 }
