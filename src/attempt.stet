@@ -82,7 +82,7 @@ fn Attempt.next_step(self, whole: Piece) -> Piece? {
   }
 
   inner = match whole.recipe {
-    :stands_for(_) | :as_written => none
+    :stands_for(_) | :as_written(_) => none
     :changed(_, _, source) => @next_step(source)
     :joined(_, one, other) | :wrapped(_, one, other, _) => @next_step(one) else @next_step(other)
   }

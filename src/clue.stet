@@ -35,8 +35,18 @@ pub fn Clue.of(answer: [u8], definition: Definition, take wordplay: Piece) -> Cl
   Clue { answer, definition, wordplay }
 }
 
+// The words of a clue that has this definition and wordplay.
+pub spec fn printed(definition: Definition, wordplay: Piece) -> [u8] {
+  match definition.side {
+    :before => piece.spaced(definition.words, wordplay.printed())
+    :after => piece.spaced(wordplay.printed(), definition.words)
+  }
+}
+
 // The clue as a crossword prints it, apart from the answer's length.
 pub fn Clue.text(self) -> Text {
+  claim result.bytes.lower_ascii() == printed(@definition, @wordplay).lower_ascii()
+
   capitalized(match @definition.side {
     :before => "{@definition.words} {@wordplay.wording()}"
     :after => "{@wordplay.wording()} {@definition.words}"
@@ -45,6 +55,8 @@ pub fn Clue.text(self) -> Text {
 
 // The stock is all ASCII.
 pub fn capitalized(words: Str) -> Text {
+  claim result.bytes.lower_ascii() == words.bytes.lower_ascii()
+
   initial = words.first_bytes(1)
   initial.upper_ascii() + words[initial.size..]
 }

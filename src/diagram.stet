@@ -70,7 +70,7 @@ fn piece_block(attempt: Attempt, piece: Piece, starts_clue: Bool, padding: Size)
 
 fn title(piece: Piece) -> Str {
   match piece.recipe {
-    :stands_for(_) | :as_written => ""
+    :stands_for(_) | :as_written(_) => ""
     :changed(:reverse, _, _) => "reverse"
     :changed(:anagram, _, _) => "anagram"
     :changed(:behead | :curtail, _, _) => "trim"

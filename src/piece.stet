@@ -15,8 +15,8 @@ pub data Signal { words: Text, side: Side }
 pub type Change = reverse | anagram | behead | curtail
 
 pub type Recipe =
-  | stands_for(cue: Text)  // a synonym or an abbreviation
-  | as_written             // a clue word's own letters
+  | stands_for(cue: Text)    // a synonym or an abbreviation
+  | as_written(words: Text)  // the clue words' own letters
   | changed(Change, Signal, source: Piece)
   | joined(Signal, first: Piece, second: Piece)
   | wrapped(Signal, outer: Piece, inner: Piece, at: Size)
@@ -27,7 +27,9 @@ pub type Piece { pub readonly letters: Letters, pub readonly recipe: Recipe }
 
 spec fn makes(recipe: Recipe, letters: [u8]) -> Bool {
   match recipe {
-    :stands_for(_) | :as_written => true
+    :stands_for(_) => true
+    :as_written(words) => words == words.lower_ascii()
+      and letters == words.bytes.filter(byte => byte != ' ').map(byte => byte.upper_ascii())
     :changed(:reverse, _, source) => letters == source.letters.reversed()
     :changed(:anagram, _, source) => is_permutation(letters, source.letters)
     :changed(:behead, _, source) => source.letters.size > 0 and letters == source.letters[1..]
@@ -41,7 +43,11 @@ spec fn makes(recipe: Recipe, letters: [u8]) -> Bool {
 
 pub fn stands_for(cue: Str, letters: [u8]) -> Piece { Piece { letters, recipe: :stands_for(cue) } }
 
-pub fn as_written(letters: [u8]) -> Piece { Piece { letters, recipe: :as_written } }
+pub fn as_written(text: Str) -> Piece {
+  words = text.lower_ascii()
+  letters = words.bytes.filter(byte => byte != ' ').map(byte => byte.upper_ascii())
+  Piece { letters, recipe: :as_written(words) }
+}
 
 pub fn reverse(signal: Signal, take source: Piece) -> Piece {
   Piece { letters: source.letters.reversed(), recipe: :changed(:reverse, signal, source) }
@@ -85,7 +91,7 @@ pub fn Piece.text(self) -> Text { @letters.utf8_lossy() }
 // The pieces that this one is made from, at any depth.
 pub spec fn Piece.all_smaller(self) -> [Piece] {
   match @recipe {
-    :stands_for(_) | :as_written => []
+    :stands_for(_) | :as_written(_) => []
     :changed(_, _, source) => source.all_smaller() + [source]
     :joined(_, one, other) | :wrapped(_, one, other, _) =>
       one.all_smaller() + [one] + other.all_smaller() + [other]
@@ -99,20 +105,50 @@ pub fn Piece.layers(self) -> List<Piece> {
   claim result == @all_layers()
 
   match @recipe {
-    :stands_for(_) | :as_written => [self]
+    :stands_for(_) | :as_written(_) => [self]
     :changed(_, _, source) => source.layers() + [self]
     :joined(_, one, other) | :wrapped(_, one, other, _) => one.layers() + other.layers() + [self]
   }
 }
 
+// The clue words that this piece explains, as `Side` lays them out.
+pub spec fn Piece.printed(self) -> [u8] {
+  match @recipe {
+    :stands_for(words) | :as_written(words) => words.bytes
+    :changed(_, signal, source) => match signal.side {
+      _ if signal.words.is_empty() => source.printed()
+      :before => spaced(signal.words, source.printed())
+      :after => spaced(source.printed(), signal.words)
+    }
+    :joined(signal, main, other) | :wrapped(signal, main, other, _) => match signal.side {
+      :before => around(other.printed(), signal.words, main.printed())
+      :after => around(main.printed(), signal.words, other.printed())
+    }
+  }
+}
+
+pub spec fn spaced(left: [u8], right: [u8]) -> [u8] { left + [' '] + right }
+
+pub spec fn around(left: [u8], signal: [u8], right: [u8]) -> [u8] {
+  if signal.size == 0 { spaced(left, right) } else { spaced(spaced(left, signal), right) }
+}
+
 // Part of a clue's text: either words of a piece's own, or a smaller piece.
 pub type Part = words(Text) | piece(Piece)
 
+spec fn Part.printed(self) -> [u8] {
+  match self {
+    :words(words) => words.bytes
+    :piece(piece) => piece.printed()
+  }
+}
+
 // What a piece is made of, in the order that the clue gives it.
 pub fn Piece.parts(self) -> List<Part> {
+  claim result.map(part => part.printed()).join(" ") == @printed()
+
   match @recipe {
-    :stands_for(cue) => [:words(cue)]
-    :as_written => [:words(@text().lower_ascii())]
+    :stands_for(words) | :as_written(words) => [:words(words)]
     :changed(_, signal, source) => in_clue_order(signal, source, none)
     :joined(signal, main, other) | :wrapped(signal, main, other, _) =>
       in_clue_order(signal, main, other)
@@ -129,10 +165,15 @@ fn in_clue_order(signal: Signal, main: Piece, other: read Piece?) -> List<Part> 
 
 // All of the clue words that this piece explains.
 pub fn Piece.wording(self) -> Text {
-  @parts()
-    .map(part => match part {
-      :words(words) => copy words
-      :piece(smaller) => smaller.wording()
-    })
-    .join(" ")
+  claim result == @printed()
+
+  parts = @parts()
+  texts = parts.map(part => match part {
+    :words(words) => copy words
+    :piece(smaller) => smaller.wording()
+  })
+
+  prove every at in 0..parts.size { texts[at] == parts[at].printed() }
+  prove texts == parts.map(part => part.printed())
+  texts.join(" ")
 }

@@ -16,6 +16,11 @@ test "an anagram has to use each letter once" {
   expect anagram(before("mixed"), as_written("LISTEN"), each("SILENTS", "SILEN", "SILENN")) is none
 }
 
+test "words that are used as written give their own letters" {
+  written = as_written("Moon starer")
+  expect written.text() == "MOONSTARER" and written.wording() == "moon starer"
+}
+
 test "a signal's side sets the order of the words, and not of the letters" {
   expect join(after(""), car(), pet()).wording() == "vehicle favorite"
   expect join(before("after"), car(), pet()).wording() == "favorite after vehicle"

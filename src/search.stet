@@ -26,7 +26,11 @@ pub fn find(shape: Shape, letters: [u8], edit rng: Rng) -> Piece? {
     :cue => piece.stands_for(try rng.choice(stock.cues(letters)), letters)
     :anagram => {
       word = try rng.choice(stock.anagrams(letters))
-      piece.anagram(signal(:change(:anagram), edit rng), piece.as_written(word), letters)
+      piece.anagram(
+        signal(:change(:anagram), edit rng),
+        piece.as_written(word.utf8_lossy()),
+        letters,
+      )
     }
     :reverse(_) | :behead(_) | :curtail(_) if letters.size < min_changed_size => none
     :reverse(inner) => {

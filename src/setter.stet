@@ -84,7 +84,7 @@ fn is_fair(clue: Clue) -> Bool {
 fn gives_piece_away(clue: Clue) -> Bool {
   text = clue.text().upper_ascii()
   clue.wordplay.layers().any(layer => {
-    allowed = if layer.recipe is :as_written { 1 } else { 0 }
+    allowed = if layer.recipe is :as_written(_) { 1 } else { 0 }
     text.words().list().count(word => word.bytes == layer.letters) > allowed
   })
 }

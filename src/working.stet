@@ -35,7 +35,7 @@ pub fn spelling(attempt: Attempt, piece: Piece) -> List<Run> {
 // A piece's letters in order, each stretch with the piece that it came from.
 fn segments(piece: Piece) -> List<(List<u8>, Piece)> {
   match piece.recipe {
-    :stands_for(_) | :as_written | :changed(_, _, _) => [(piece.letters, piece)]
+    :stands_for(_) | :as_written(_) | :changed(_, _, _) => [(piece.letters, piece)]
     :joined(_, first, second) => [(first.letters, first), (second.letters, second)]
     :wrapped(_, outer, inner, at) => [
       (outer.letters[..at], outer),
@@ -49,7 +49,7 @@ fn segments(piece: Piece) -> List<(List<u8>, Piece)> {
 pub fn explanation(attempt: Attempt, piece: Piece) -> List<Run> {
   match piece.recipe {
     :stands_for(cue) => [plain(cue_explanation(cue, piece.letters))]
-    :as_written => [plain("the letters of “{piece.wording()}”, just as they are")]
+    :as_written(words) => [plain("the letters of “{words}”, just as they are")]
     :changed(change, signal, source) => [
       mention(attempt, source),
       plain(" {effect(change)}{reason(signal)}"),
