@@ -1,6 +1,7 @@
 // Assembles clues, as a crossword's setter does.
 import random { Rng }
 import ./clue { Clue, Definition }
+import ./grammar
 import ./lesson { Lesson }
 import ./piece { Letters, Piece, Side }
 import ./reader
@@ -17,6 +18,7 @@ pub fn Setter.new(seed: i128) -> Setter { Setter { rng: random.new(seed) } }
 // An answer only comes up again once the lesson has run out of others.
 pub fn Setter.next_clue(edit self, lesson: Lesson) -> Clue {
   claim is_fair(result)
+  claim is_from_stock(result)
 
   // The limit is written out, so that a change to the constant can't move it unnoticed.
   claim result.text().size <= 48
@@ -39,9 +41,16 @@ pub fn Setter.next_clue(edit self, lesson: Lesson) -> Clue {
   @unused_clue(lesson) else panic("the stock has clues for every lesson")
 }
 
+spec fn is_from_stock(clue: Clue) -> Bool {
+  stock.cues(clue.answer).has(clue.definition.words) and grammar.is_from_stock(clue.wordplay)
+}
+
 fn Setter.unused_clue(edit self, lesson: Lesson) -> Clue? {
   claim if result is some(clue) {
-    is_fair(clue) and clue.text().size <= max_clue_size and not is_dull(clue.wordplay)
+    is_fair(clue)
+      and is_from_stock(clue)
+      and clue.text().size <= max_clue_size
+      and not is_dull(clue.wordplay)
   }
 
   for shape in shuffled(lesson.shapes(), edit @rng) {
@@ -65,10 +74,10 @@ fn Setter.unused_clue(edit self, lesson: Lesson) -> Clue? {
 // Makes one try at wordplay for this answer, and puts the definition at each end of it in turn.
 // Only one may be fair: "celebrity rodents turned" is, but "rodents turned celebrity" isn't.
 fn assemble(answer: Entry, shape: Shape, edit rng: Rng) -> List<Clue> {
-  claim every clue in result { clue.answer == answer.letters }
+  claim every clue in result { clue.answer == answer.letters and is_from_stock(clue) }
 
   wordplay = search.find(shape, answer.letters, edit rng) else return []
-  words = rng.choice(answer.cues) else panic("every entry has a cue")
+  words = rng.choice(stock.cues(answer.letters)) else panic("every entry has a cue")
   sides: [Side; 2] = if rng.chance(0.5) { [:before, :after] } else { [:after, :before] }
   sides.filter_map(side => Clue.of(answer.letters, Definition { words, side }, wordplay))
 }
