@@ -1,6 +1,6 @@
-fn readings(text: Str, answer: Str) -> Int { count_readings(text, answer.bytes) }
+fn count(text: Str, answer: Str) -> Int { count_readings(text, answer.bytes) }
 
-test readings {
+test count {
   "Floor covering vehicle favorite", "CARPET"       => 1
   "Favorite after vehicle floor covering", "CARPET" => 1
   "Begin rodent turned inside street", "START"      => 1
@@ -11,19 +11,35 @@ test readings {
 }
 
 test "wordplay that misses the answer has no reading" {
-  expect readings("Floor covering favorite vehicle", "CARPET") == 0
-  expect readings("Begin rodent inside street", "START") == 0
-  expect readings("Buccaneer tart inside rodent", "PIRATE") == 0
-  expect readings("Rodent turned inside street", "START") == 0
-  expect readings("", "START") == 0
+  expect count("Floor covering favorite vehicle", "CARPET") == 0
+  expect count("Begin rodent inside street", "START") == 0
+  expect count("Buccaneer tart inside rodent", "PIRATE") == 0
+  expect count("Rodent turned inside street", "START") == 0
+  expect count("", "START") == 0
+}
+
+// Each reading's pieces, from the inside out, with the words that they explain.
+fn pieces_read(text: Str, answer: Str) -> List<Text> {
+  readings(text, answer.bytes).map(reading => {
+    reading.wordplay.layers().map(layer => "{layer.text()}: {layer.wording()}").join(", ")
+  })
+}
+
+test "a reading says which words make which piece" {
+  expect pieces_read("Vagrant male within role turned", "TRAMP").sorted() == [
+    "PART: role, M: male, PMART: male within role, TRAMP: male within role turned",
+    "PART: role, TRAP: role turned, M: male, TRAMP: male within role turned",
+  ]
+
+  expect pieces_read("Sea mixed can oe", "OCEAN") == ["CANOE: can oe, OCEAN: mixed can oe"]
 }
 
 test "a signal that works on either of two spans has two readings" {
   // S + (TAP around M), or (S + TAP) around M.
-  expect readings("Postage south faucet swallowing male", "STAMP") == 2
+  expect count("Postage south faucet swallowing male", "STAMP") == 2
 
   // M in (PART reversed), or (M in PART) reversed.
-  expect readings("Vagrant male within role turned", "TRAMP") == 2
+  expect count("Vagrant male within role turned", "TRAMP") == 2
 }
 
 fn answers_to(text: Str, size: Size) -> Text {

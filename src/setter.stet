@@ -4,7 +4,7 @@ import ./clue { Clue, Definition }
 import ./grammar
 import ./lesson { Lesson }
 import ./piece { Letters, Piece, Side }
-import ./reader
+import ./reader { Reading }
 import ./search { Shape, shuffled }
 import ./stock { Entry }
 
@@ -84,8 +84,9 @@ fn assemble(answer: Entry, shape: Shape, edit rng: Rng) -> List<Clue> {
 
 fn is_fair(clue: Clue) -> Bool {
   text = clue.text()
+  own = Reading { definition: clue.definition, wordplay: clue.wordplay }
   not gives_piece_away(clue)
-    and reader.count_readings(text, clue.answer) == 1
+    and reader.readings(text, clue.answer) == [own]
     and reader.answers(text, clue.answer.size) == [clue.answer]
 }
 

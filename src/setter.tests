@@ -35,13 +35,14 @@ test "a lesson doesn't start over while a plain reversal is unused" (seed: Int) 
   expect setter.next_clue(:reversing).answer == "KEEP".bytes
 }
 
-test "every clue that can be assembled reads back to its answer" {
+test "every clue that can be assembled reads back to its own pieces" {
   set_time_limit(120s)
   var rng = random.new(1)
   for shape in each(Lesson.all).shapes() {
     for answer in stock.words {
       for clue in assemble(answer, shape, edit rng) {
-        expect reader.count_readings(clue.text(), answer.letters) >= 1
+        own = Reading { definition: clue.definition, wordplay: clue.wordplay }
+        expect reader.readings(clue.text(), answer.letters).has(own)
       }
     }
   }
@@ -57,6 +58,19 @@ test "a clue with a second reading is unfair" {
   tamp = piece.wrap(after("swallowing"), tap, piece.stands_for("male", "M"), 2)
   expect not is_fair(clue_for("postage", piece.join(after(""), south, tamp)))
   expect is_fair(start_clue())
+}
+
+test "a clue whose one reading has other pieces is unfair" {
+  carp_et =
+    piece.join(after(""), piece.stands_for("vehicle", "CARP"), piece.stands_for("favorite", "ET"))
+  clue = clue_for("floor covering", carp_et)
+  expect reader.count_readings(clue.text(), "CARPET") == 1 and not is_fair(clue)
+}
+
+test "a clue whose one reading has its pieces around other words is unfair" {
+  (car, pet) = (piece.stands_for("covering vehicle", "CAR"), piece.stands_for("favorite", "PET"))
+  clue = clue_for("floor", piece.join(after(""), car, pet))
+  expect reader.count_readings(clue.text(), "CARPET") == 1 and not is_fair(clue)
 }
 
 fn reversal(signal: Signal, cue: Str, letters: Str) -> Piece {
