@@ -1,6 +1,7 @@
 // Says what counts as wordplay, for the claims on the setter and the reader. None of this runs, and
 // it calls neither of them.
-import ./piece { Piece }
+import ./clue { Definition }
+import ./piece { Piece, spaced }
 import ./stock
 
 // Wordplay that the setter may use. Each cue stands for its letters in the stock, and each signal
@@ -16,4 +17,63 @@ pub spec fn is_from_stock(piece: Piece) -> Bool {
     :wrapped(signal, outer, inner, _) =>
       stock.signals(:wrap).has(signal) and is_from_stock(outer) and is_from_stock(inner)
   }
+}
+
+pub data Reading { definition: Definition, wordplay: Piece }
+
+// Whether a solver who knows the whole stock could read the text in this way.
+pub spec fn is_reading(text: [u8], reading: Reading) -> Bool {
+  stock.cues(reading.wordplay.letters).has(reading.definition.words)
+    and is_readable(reading.wordplay)
+    and text.lower_ascii() == clue.printed(reading.definition, reading.wordplay).lower_ascii()
+}
+
+// Wordplay that a solver might see in a clue. Unlike the setter, a solver puts the signal of a
+// reversal, trim or anagram on either side of its words.
+pub spec fn is_readable(piece: Piece) -> Bool {
+  claim if result { piece.letters.size > 0 }
+
+  is_capitals(piece.letters) and match piece.recipe {
+    :stands_for(cue) => stock.cues(piece.letters).has(cue)
+    :as_written(_) => false
+    :changed(change, signal, source) => (any known in stock.signals(:change(change)) {
+      known.words == signal.words
+    }) and if change is :anagram { source.recipe is :as_written(_) } else { is_readable(source) }
+    :joined(signal, first, second) =>
+      stock.signals(:join).has(signal) and is_readable(first) and is_readable(second)
+    :wrapped(signal, outer, inner, _) =>
+      stock.signals(:wrap).has(signal) and is_readable(outer) and is_readable(inner)
+  }
+}
+
+pub spec fn is_capitals(letters: [u8]) -> Bool {
+  letters.size > 0 and every letter in letters { letter is 'A'..='Z' }
+}
+
+// A text's words, with no regard to case.
+pub spec fn words_of(text: [u8]) -> [List<u8>] {
+  opaque
+
+  claim result.size > 0
+
+  text.lower_ascii().parts(' ')
+}
+
+pub spec fn reads_as(words: [Str], letters: [u8], piece: Piece) -> Bool {
+  piece.letters == letters and is_readable(piece) and words == words_of(piece.printed())
+}
+
+pub proof fn words_of_spaced(left: [u8], right: [u8]) {
+  claim words_of(spaced(left, right)) == words_of(left) + words_of(right)
+
+  prove spaced(left, right).lower_ascii() == left.lower_ascii() + [' '] + right.lower_ascii()
+
+  parts_join(left.lower_ascii(), ' ', right.lower_ascii())
+}
+
+pub proof fn words_rejoin(text: [u8]) {
+  claim words_of(text).join(" ") == text.lower_ascii()
+  claim text.equals_no_case_ascii(words_of(text).join(" "))
+
+  parts_rejoin(text.lower_ascii(), words_of(text), " ")
 }

@@ -5,11 +5,14 @@
 //
 // "A in B C" can mean that A goes in B, or that it goes in B and C together. If both reach the
 // answer, a learner could type a correct piece that the setter didn't have in mind.
-import ./clue { Definition }
-import ./piece { Change, Letters, Piece, Signal }
-import ./stock { Device }
+//
+// Each function claims that it misses no reading of its own kind, as grammar.stet defines them.
+part proofs/reader
 
-pub data Reading { definition: Definition, wordplay: Piece }
+import ./clue { Definition }
+import ./grammar { Reading, is_readable, is_reading, reads_as, words_of }
+import ./piece { Change, Letters, Piece, Side, Signal }
+import ./stock { Device }
 
 // Every answer of this size that the text leads to.
 pub fn answers(text: Str, size: Size) -> List<Letters> {
@@ -28,48 +31,124 @@ pub fn count_readings(text: Str, answer: [u8]) -> Int {
 
 // Each way that this text is a definition and wordplay for the answer.
 pub fn readings(text: Str, answer: [u8]) -> List<Reading> {
+  claim every reading: Reading {
+    if reading.wordplay.letters == answer and is_reading(text, reading) { result.has(reading) }
+  }
+
   lower = text.lower_ascii()
   words = lower.split(' ').list()
+  prove words == words_of(text)
+  cues = stock.cues(answer)
   var found = List<Reading>()
-  for cue in stock.cues(answer) {
-    size = cue.split(' ').count()
-    if size >= words.size { continue }
-    if says(words[..size], cue) {
-      found.append(defined_by(Definition { words: cue, side: :before }, words[size..], answer))
+  for at, cue in cues {
+    invariant every reading: Reading {
+      if cues[..at].has(reading.definition.words) and is_defined(words, answer, reading) {
+        found.has(reading)
+      }
     }
 
-    at = words.size - size
-    if says(words[at..], cue) {
-      found.append(defined_by(Definition { words: cue, side: :after }, words[..at], answer))
-    }
+    found.append(defined_by(cue, :before, words, answer))
+    found.append(defined_by(cue, :after, words, answer))
   }
 
   found
 }
 
-fn defined_by(definition: Definition, words: [Str], answer: [u8]) -> List<Reading> {
-  ways(words, answer).map(wordplay => Reading { definition, wordplay })
+fn defined_by(cue: Str, side: Side, words: [Str], answer: [u8]) -> List<Reading> {
+  claim every reading: Reading {
+    if reading.definition.words == cue
+        and reading.definition.side == side
+        and is_defined(words, answer, reading) {
+      result.has(reading)
+    }
+  } by {
+    definition_stands_in(words, reading)
+  }
+
+  size = cue.split(' ').count()
+  if size >= words.size { return [] }
+  (defining, rest) = match side {
+    :before => (words[..size], words[size..])
+    :after => (words[words.size - size..], words[..words.size - size])
+  }
+
+  if not says(defining, cue) { return [] }
+  ways(rest, answer)
+    .map(wordplay => Reading { definition: Definition { words: cue, side }, wordplay })
 }
 
 fn says(words: [Str], cue: Str) -> Bool { cue.equals_no_case_ascii(words.join(" ")) }
 
 // Each way that these words make these letters.
 fn ways(words: [Str], letters: [u8]) -> List<Piece> {
-  var found = List<Piece>()
-  for cue in stock.cues(letters) {
-    if says(words, cue) { found.push(piece.stands_for(cue, letters)) }
+  claim every made: Piece {
+    if reads_as(words, letters, made) { result.has(made) }
   }
 
+  var found = cues_read(words, letters)
+  prove every made: Piece {
+    if reads_as(words, letters, made) and has_signal(made) {
+      words.size > 1
+        and 0 <= start_of(made) < words.size
+        and start_of(made) <= end_of(made) <= words.size
+        and end_of(made) <= start_of(made) + stock.max_signal_words
+    }
+  } by {
+    signal_stands_in(words, made)
+  }
+
+  // A signal needs other words to act on.
+  if words.size == 1 { return found }
   for start in 0..words.size {
+    invariant every made: Piece {
+      if reads_as(words, letters, made) and (not has_signal(made) or start_of(made) < start) {
+        found.has(made)
+      }
+    }
+
     for end in start..min(start + stock.max_signal_words, words.size) + 1 {
-      text = words[start..end].join(" ")
-      (device, side) = stock.meaning_of_signal(text) else continue
-      signal = Signal { words: text, side }
-      found.append(with_signal(device, signal, words[..start], words[end..], letters))
+      invariant every made: Piece {
+        if reads_as(words, letters, made)
+            and (not has_signal(made)
+              or start_of(made) < start
+              or (start_of(made) == start and end_of(made) < end)) {
+          found.has(made)
+        }
+      }
+
+      found.append(with_signal_at(words, start, end, letters))
     }
   }
 
   found
+}
+
+fn cues_read(words: [Str], letters: [u8]) -> List<Piece> {
+  claim every made: Piece {
+    if reads_as(words, letters, made) and not has_signal(made) { result.has(made) }
+  } by {
+    grammar.words_rejoin(made.printed())
+  }
+
+  stock.cues(letters).filter(cue => says(words, cue)).map(cue => piece.stands_for(cue, letters))
+}
+
+fn with_signal_at(words: [Str], start: Size, end: Size, letters: [u8]) -> List<Piece> {
+  require start <= end <= words.size
+  claim every made: Piece {
+    if reads_as(words, letters, made)
+        and has_signal(made)
+        and start_of(made) == start
+        and end_of(made) == end {
+      result.has(made)
+    }
+  } by {
+    signal_stands_in(words, made)
+  }
+
+  text = words[start..end].join(" ")
+  (device, side) = stock.meaning_of_signal(text) else return []
+  with_signal(device, Signal { words: text, side }, words[..start], words[end..], letters)
 }
 
 // `left` and `right` are the words on each side of the signal.
@@ -80,6 +159,18 @@ fn with_signal(
   right: [Str],
   letters: [u8],
 ) -> List<Piece> {
+  claim every made: Piece {
+    if made.letters == letters
+        and is_readable(made)
+        and has_signal(made)
+        and device_of(made) == device
+        and is_its_signal(made, signal)
+        and left == left_of(made)
+        and right == right_of(made) {
+      result.has(made)
+    }
+  }
+
   (main, other) = if signal.side is :after { (left, right) } else { (right, left) }
   match device {
     // A solver would try this kind of signal on the words at either side of it.
@@ -95,10 +186,36 @@ fn with_signal(
 }
 
 fn joins(signal: Signal, main: [Str], other: [Str], letters: [u8]) -> List<Piece> {
+  claim every made: Piece {
+    if is_join(made, signal, main, other, letters) { result.has(made) }
+  }
+
   var found = List<Piece>()
   for at in 1..letters.size {
-    for first in ways(main, letters[..at]) {
-      found.append(ways(other, letters[at..]).map(second => piece.join(signal, first, second)))
+    invariant every made: Piece {
+      if is_join(made, signal, main, other, letters) and gap(made) < at { found.has(made) }
+    }
+
+    found.append(joins_at(signal, main, other, letters, at))
+  }
+
+  found
+}
+
+fn joins_at(signal: Signal, main: [Str], other: [Str], letters: [u8], at: Size) -> List<Piece> {
+  require at < letters.size
+  claim every made: Piece {
+    if is_join(made, signal, main, other, letters) and gap(made) == at { result.has(made) }
+  }
+
+  sources = pairs(main, letters[..at], other, letters[at..])
+  found = sources.map(((first, second)) => piece.join(signal, first, second))
+  prove every made: Piece {
+    if is_join(made, signal, main, other, letters) and gap(made) == at { found.has(made) }
+  } by {
+    if made.recipe is :joined(_, first, second) {
+      prove first.letters == letters[..at] and second.letters == letters[at..]
+      prove sources.has((first, second))
     }
   }
 
@@ -106,31 +223,182 @@ fn joins(signal: Signal, main: [Str], other: [Str], letters: [u8]) -> List<Piece
 }
 
 fn wraps(signal: Signal, main: [Str], other: [Str], letters: [u8]) -> List<Piece> {
+  claim every made: Piece {
+    if is_wrap(made, signal, main, other, letters) { result.has(made) }
+  }
+
   var found = List<Piece>()
   for to in 2..letters.size {
+    invariant every made: Piece {
+      if is_wrap(made, signal, main, other, letters) and last_gap(made) < to { found.has(made) }
+    }
+
     for from in 1..to {
-      for outer in ways(main, letters[..from] + letters[to..]) {
-        inners = ways(other, letters[from..to])
-        found.append(inners.map(inner => piece.wrap(signal, outer, inner, from)))
+      invariant every made: Piece {
+        if is_wrap(made, signal, main, other, letters)
+            and (last_gap(made) < to or (last_gap(made) == to and gap(made) < from)) {
+          found.has(made)
+        }
       }
+
+      found.append(wraps_at(signal, main, other, letters, from, to))
     }
   }
 
   found
 }
 
-fn changes(change: Change, signal: Signal, words: [Str], letters: [u8]) -> List<Piece> {
-  match change {
-    :reverse => ways(words, letters.reversed()).map(source => piece.reverse(signal, source))
-    :behead => stock.alphabet.bytes.flat_map(lost => {
-      ways(words, [lost] + letters).map(source => piece.behead(signal, source))
-    })
-    :curtail => stock.alphabet.bytes.flat_map(lost => {
-      ways(words, letters + [lost]).map(source => piece.curtail(signal, source))
-    })
-    :anagram => {
-      shuffled = piece.anagram(signal, piece.as_written(words.join(" ")), letters) else return []
-      [shuffled]
+fn wraps_at(
+  signal: Signal,
+  main: [Str],
+  other: [Str],
+  letters: [u8],
+  from: Size,
+  to: Size,
+) -> List<Piece> {
+  require 0 < from < to < letters.size
+  claim every made: Piece {
+    if is_wrap(made, signal, main, other, letters) and gap(made) == from and last_gap(made) == to {
+      result.has(made)
     }
   }
+
+  sources = pairs(main, letters[..from] + letters[to..], other, letters[from..to])
+  found = sources.map(((outer, inner)) => piece.wrap(signal, outer, inner, from))
+  prove every made: Piece {
+    if is_wrap(made, signal, main, other, letters) and gap(made) == from and last_gap(made) == to {
+      found.has(made)
+    }
+  } by {
+    if made.recipe is :wrapped(_, outer, inner, _) {
+      prove outer.letters == letters[..from] + letters[to..] and inner.letters == letters[from..to]
+      prove sources.has((outer, inner))
+    }
+  }
+
+  found
+}
+
+fn pairs(
+  words: [Str],
+  letters: [u8],
+  other_words: [Str],
+  other_letters: [u8],
+) -> List<(Piece, Piece)> {
+  claim every one: Piece {
+    every other: Piece {
+      if reads_as(words, letters, one) and reads_as(other_words, other_letters, other) {
+        result.has((one, other))
+      }
+    }
+  }
+
+  ones = ways(words, letters)
+  if ones.is_empty() { return [] }
+  others = ways(other_words, other_letters)
+  ones.flat_map(one => others.map(other => (one, other)))
+}
+
+fn changes(change: Change, signal: Signal, words: [Str], letters: [u8]) -> List<Piece> {
+  claim every made: Piece {
+    if is_change(made, change, signal, words, letters) { result.has(made) }
+  }
+
+  match change {
+    :reverse => reversals(signal, words, letters)
+    :behead | :curtail => trims(change, signal, words, letters)
+    :anagram => anagrams(signal, words, letters)
+  }
+}
+
+fn reversals(signal: Signal, words: [Str], letters: [u8]) -> List<Piece> {
+  claim every made: Piece {
+    if is_change(made, :reverse, signal, words, letters) { result.has(made) }
+  }
+
+  sources = ways(words, letters.reversed())
+  found = sources.map(source => piece.reverse(signal, source))
+  prove every made: Piece {
+    if is_change(made, :reverse, signal, words, letters) { found.has(made) }
+  } by {
+    if made.recipe is :changed(_, _, source) {
+      reversed_twice(source.letters)
+      prove sources.has(source)
+    }
+  }
+
+  found
+}
+
+fn trims(change: Change, signal: Signal, words: [Str], letters: [u8]) -> List<Piece> {
+  require change is :behead | :curtail
+  claim every made: Piece {
+    if is_change(made, change, signal, words, letters) { result.has(made) }
+  }
+
+  var found = List<Piece>()
+  for lost in u8('A')..u8('Z') + 1 {
+    invariant every made: Piece {
+      if is_change(made, change, signal, words, letters) and lost_letter(made) < lost {
+        found.has(made)
+      }
+    }
+
+    found.append(trims_of(change, signal, words, letters, lost))
+  }
+
+  found
+}
+
+fn trims_of(change: Change, signal: Signal, words: [Str], letters: [u8], lost: u8) -> List<Piece> {
+  require change is :behead | :curtail
+  claim every made: Piece {
+    if is_change(made, change, signal, words, letters) and lost_letter(made) == lost {
+      result.has(made)
+    }
+  }
+
+  whole = if change is :behead { [lost] + letters } else { letters + [lost] }
+  sources = ways(words, whole)
+  found = sources.map(source => if change is :behead {
+    piece.behead(signal, source)
+  } else {
+    piece.curtail(signal, source)
+  })
+
+  prove every made: Piece {
+    if is_change(made, change, signal, words, letters) and lost_letter(made) == lost {
+      found.has(made)
+    }
+  } by {
+    if made.recipe is :changed(_, _, source) {
+      prove source.letters == whole
+      prove sources.has(source)
+    }
+  }
+
+  found
+}
+
+fn anagrams(signal: Signal, words: [Str], letters: [u8]) -> List<Piece> {
+  claim every made: Piece {
+    if is_change(made, :anagram, signal, words, letters) { result.has(made) }
+  }
+
+  written = piece.as_written(words.join(" "))
+  prove every made: Piece {
+    if is_change(made, :anagram, signal, words, letters) {
+      made.recipe is :changed(_, _, source)
+        and source == written
+        and letters.sorted() == written.letters.sorted()
+    }
+  } by {
+    if made.recipe is :changed(_, _, source) {
+      grammar.words_rejoin(source.printed())
+      prove source == written
+    }
+  }
+
+  shuffled = piece.anagram(signal, written, letters) else return []
+  [shuffled]
 }

@@ -1,10 +1,10 @@
 // Assembles clues, as a crossword's setter does.
 import random { Rng }
 import ./clue { Clue, Definition }
-import ./grammar
+import ./grammar { Reading, is_reading }
 import ./lesson { Lesson }
 import ./piece { Letters, Piece, Side }
-import ./reader { Reading }
+import ./reader
 import ./search { Shape, shuffled }
 import ./stock { Entry }
 
@@ -33,6 +33,14 @@ pub fn Setter.next_clue(edit self, lesson: Lesson) -> Clue {
   claim every letters: Letters {
     if letters.size == result.answer.size {
       reader.count_readings(result.text(), letters) == if letters == result.answer { 1 } else { 0 }
+    }
+  }
+
+  // However a solver reads the clue to get that many letters, it's the setter's own way, with the
+  // same definition and the same pieces around the same words.
+  claim every reading: Reading {
+    if is_reading(result.text(), reading) and reading.wordplay.letters.size == result.answer.size {
+      reading.definition == result.definition and reading.wordplay == result.wordplay
     }
   }
 

@@ -58,6 +58,32 @@ pub type Device = change(Change) | join | wrap
 
 // No words signal two devices, so a learner who knows a signal can trust it.
 pub fn signals(device: Device) -> List<Signal> {
+  claim every signal in result { is_found(device, signal) }
+
+  of_device(all_signals, device)
+}
+
+// A proof knows that a parameter meets its type's `where`, but doesn't know that of a constant.
+fn of_device(all: [KnownSignal], device: Device) -> List<Signal> {
+  claim every signal in result { is_found(device, signal) }
+
+  all.filter(known => known.device == device).map(known => known.signal)
+}
+
+// The reader's lookup finds this signal, with its own device and side. If not, the build stops.
+type KnownSignal { device: Device, signal: Signal } where is_found(device, signal)
+
+pub fn is_found(device: Device, signal: Signal) -> Bool {
+  meaning_of_signal(signal.words) == (device, signal.side)
+    and signal.words == signal.words.lower_ascii()
+    and signal.words.split(' ').count() <= max_signal_words
+    and (device is :join or not signal.words.is_empty())
+}
+
+const all_signals: List<KnownSignal> =
+  devices.flat_map(device => parse_signals(device).map(signal => KnownSignal { device, signal }))
+
+fn parse_signals(device: Device) -> List<Signal> {
   (before, after) = signal_words(device)
   before.split(',').map(text => Signal { words: text, side: :before })
     + after.split(',').map(text => Signal { words: text, side: :after })
@@ -77,7 +103,9 @@ table signal_words(device: Device) -> (Str, Str) {
 pub const devices: List<Device> = [Device.join, :wrap] + Change.all.map(it => Device.change(it))
 
 const meanings: Map<Text, (Device, Side)> = Map.of_pairs(
-  devices.flat_map(device => signals(device).map(signal => (signal.words, (device, signal.side))))
+  devices.flat_map(
+    device => parse_signals(device).map(signal => (signal.words, (device, signal.side)))
+  )
 )
 
 pub const max_signal_words: Size = meanings.keys().map(text => text.words().count()).max() else 0
