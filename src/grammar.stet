@@ -7,7 +7,9 @@ import ./stock
 // Wordplay that the setter may use. Each cue stands for its letters in the stock, and each signal
 // is one of its own device's. Words are used as written just where an anagram shuffles them.
 pub spec fn is_from_stock(piece: Piece) -> Bool {
-  match piece.recipe {
+  claim if result { is_readable(piece) }
+
+  is_capitals(piece.letters) and match piece.recipe {
     :stands_for(cue) => stock.cues(piece.letters).has(cue)
     :as_written(_) => false
     :changed(change, signal, source) => stock.signals(:change(change)).has(signal)
@@ -76,4 +78,45 @@ pub proof fn words_rejoin(text: [u8]) {
   claim text.equals_no_case_ascii(words_of(text).join(" "))
 
   parts_rejoin(text.lower_ascii(), words_of(text), " ")
+}
+
+// Each anagram in the wordplay shuffles the letters of words that the text has.
+pub spec fn prints_anagrams(text: [u8], wordplay: Piece) -> Bool {
+  every layer in wordplay.all_layers() {
+    if layer.recipe is :changed(:anagram, _, source) {
+      source.recipe is :as_written(words)
+        and every word in words_of(words) { words_of(text).has(word) }
+    }
+  }
+}
+
+pub proof fn anagrams_are_printed(text: [u8], wordplay: Piece) {
+  require is_from_stock(wordplay)
+  require every word in words_of(wordplay.printed()) { words_of(text).has(word) }
+  claim prints_anagrams(text, wordplay)
+
+  match wordplay.recipe {
+    :stands_for(_) | :as_written(_) => {}
+    :changed(change, signal, source) => {
+      words_of_spaced(signal.words, source.printed())
+      words_of_spaced(source.printed(), signal.words)
+      if change is not :anagram { anagrams_are_printed(text, source) }
+    }
+    :joined(signal, one, other) | :wrapped(signal, one, other, _) => {
+      around_keeps_words(one.printed(), signal.words, other.printed())
+      around_keeps_words(other.printed(), signal.words, one.printed())
+      anagrams_are_printed(text, one)
+      anagrams_are_printed(text, other)
+    }
+  }
+}
+
+proof fn around_keeps_words(left: [u8], signal: [u8], right: [u8]) {
+  claim every word in words_of(left) + words_of(right) {
+    words_of(piece.around(left, signal, right)).has(word)
+  }
+
+  words_of_spaced(left, right)
+  words_of_spaced(left, signal)
+  words_of_spaced(spaced(left, signal), right)
 }

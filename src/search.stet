@@ -1,6 +1,6 @@
 // Finds wordplay for some letters, by working backward from them to pieces in the stock.
 import random { Rng }
-import ./grammar { is_from_stock }
+import ./grammar { is_capitals, is_from_stock }
 import ./piece { Piece, Signal }
 import ./stock { Device }
 
@@ -21,7 +21,8 @@ const min_changed_size = 2
 // Returns wordplay of this shape, or none if the stock can't make it. Where there's a choice of
 // pieces, cues or signals, `rng` makes it.
 pub fn find(shape: Shape, letters: [u8], edit rng: Rng) -> Piece? {
-  claim if result is some(found) { found.letters == letters and is_from_stock(found) }
+  claim if result is some(found) { found.letters == letters }
+  claim if result is some(found) and is_capitals(letters) { is_from_stock(found) }
 
   match shape {
     :cue => piece.stands_for(try rng.choice(stock.cues(letters)), letters)
@@ -60,7 +61,8 @@ pub fn find(shape: Shape, letters: [u8], edit rng: Rng) -> Piece? {
 }
 
 fn find_join(first: Shape, second: Shape, letters: [u8], edit rng: Rng) -> Piece? {
-  claim if result is some(found) { found.letters == letters and is_from_stock(found) }
+  claim if result is some(found) { found.letters == letters }
+  claim if result is some(found) and is_capitals(letters) { is_from_stock(found) }
 
   for at in shuffled(gaps(letters), edit rng) {
     start = find(first, letters[..at], edit rng) else continue
@@ -72,7 +74,8 @@ fn find_join(first: Shape, second: Shape, letters: [u8], edit rng: Rng) -> Piece
 }
 
 fn find_wrap(outer: Shape, inner: Shape, letters: [u8], edit rng: Rng) -> Piece? {
-  claim if result is some(found) { found.letters == letters and is_from_stock(found) }
+  claim if result is some(found) { found.letters == letters }
+  claim if result is some(found) and is_capitals(letters) { is_from_stock(found) }
 
   cuts = shuffled(gaps(letters), edit rng)
   for from in cuts {
@@ -88,7 +91,11 @@ fn find_wrap(outer: Shape, inner: Shape, letters: [u8], edit rng: Rng) -> Piece?
 }
 
 // The positions between one letter and the next.
-fn gaps(letters: [u8]) -> List<Int> { List.filled_by(max(letters.size - 1, 0), i => i + 1) }
+fn gaps(letters: [u8]) -> List<Int> {
+  claim every at in result { 0 < at < letters.size }
+
+  List.filled_by(max(letters.size - 1, 0), i => i + 1)
+}
 
 fn signal(device: Device, edit rng: Rng) -> Signal {
   claim stock.signals(device).has(result)

@@ -36,6 +36,14 @@ pub fn Setter.next_clue(edit self, lesson: Lesson) -> Clue {
     }
   }
 
+  // The setter's own way is a reading, and the word that an anagram shuffles is in the clue.
+  claim is_reading(result.text(), Reading {
+    definition: result.definition,
+    wordplay: result.wordplay,
+  })
+
+  claim grammar.prints_anagrams(result.text(), result.wordplay) by { prints_its_anagrams(result) }
+
   // However a solver reads the clue to get that many letters, it's the setter's own way, with the
   // same definition and the same pieces around the same words.
   claim every reading: Reading {
@@ -51,6 +59,15 @@ pub fn Setter.next_clue(edit self, lesson: Lesson) -> Clue {
 
 spec fn is_from_stock(clue: Clue) -> Bool {
   stock.cues(clue.answer).has(clue.definition.words) and grammar.is_from_stock(clue.wordplay)
+}
+
+proof fn prints_its_anagrams(clue: Clue) {
+  require is_from_stock(clue)
+  claim grammar.prints_anagrams(clue.text(), clue.wordplay)
+
+  grammar.words_of_spaced(clue.definition.words, clue.wordplay.printed())
+  grammar.words_of_spaced(clue.wordplay.printed(), clue.definition.words)
+  grammar.anagrams_are_printed(clue.text(), clue.wordplay)
 }
 
 fn Setter.unused_clue(edit self, lesson: Lesson) -> Clue? {

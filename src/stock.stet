@@ -3,6 +3,7 @@
 import ./piece { Change, Letters, Side, Signal }
 
 pub data Entry { letters: Letters, cues: List<Text> }
+  where letters.size > 0 and letters.all(letter => letter is 'A'..='Z')
 
 pub const alphabet = "ABCDEFGHIJKLMNOPQRSTUVWXYZ"
 
