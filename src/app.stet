@@ -1,5 +1,7 @@
 // The tutor's state, and what the learner can do to it. This module knows nothing about the screen.
 import ./attempt { Attempt, Hint }
+import ./clue
+import ./grammar { Reading, has_one_reading, is_capitals, is_reading }
 import ./lesson { Lesson }
 import ./piece { Letters }
 import ./setter { Setter }
@@ -29,6 +31,25 @@ pub type App {
   pub draft: Text = "",
 }
   claim every method { @credit >= old @credit }
+  claim every method except [submit] { @credit == old @credit }
+
+  // Every clue that the learner can work on is fair.
+  claim has_one_reading(@attempt.clue)
+  claim every _, attempt in @paused { has_one_reading(attempt.clue) }
+
+  claim is_true_of(@feedback, @attempt)
+
+spec fn is_true_of(feedback: Feedback, attempt: Attempt) -> Bool {
+  match feedback {
+    :new_clue => true
+    :credited(letters) => attempt.typed.has(letters)
+    :already_solved(letters) => attempt.typed.has(letters) or attempt.revealed.has(letters)
+    :not_a_piece(letters) => not attempt.has_piece(letters)
+    :hinted(hint) => attempt.clue.wordplay.all_layers().has(hint.piece)
+      and attempt.outlined.has(hint.piece.letters)
+      and (not hint.is_revealed or attempt.revealed.has(hint.piece.letters))
+  }
+}
 
 pub fn App.new(seed: i128) -> App {
   var setter = Setter.new(seed)
@@ -39,6 +60,34 @@ pub fn App.new(seed: i128) -> App {
 // Tries the draft as a piece.
 pub fn App.submit(edit self) {
   claim @credit - old @credit == @attempt.credit() - (old @attempt).credit()
+
+  // It earns one credit just if it spells an unsolved piece, and solves that piece alone.
+  spec was = old @attempt
+  spec guess = spelled_by(old @draft)
+  spec is_earned = guess.size > 0
+    and was.has_piece(guess)
+    and not was.typed.has(guess)
+    and not was.revealed.has(guess)
+  claim @credit == old @credit + if is_earned { 1 } else { 0 }
+  claim every other: Letters {
+    @attempt.typed.has(other) == (was.typed.has(other) or (other == guess and is_earned))
+  }
+
+  claim @attempt.clue == was.clue
+    and @attempt.outlined == was.outlined
+    and @attempt.revealed == was.revealed
+
+  // A piece that the learner got by reading the clue correctly is never turned down.
+  claim every reading: Reading {
+    if is_reading(clue.printed(was.clue.definition, was.clue.wordplay), reading)
+        and reading.wordplay.letters.size == was.clue.answer.size {
+      every piece in reading.wordplay.all_layers() {
+        if piece.letters == guess { @attempt.is_solved(piece) }
+      }
+    }
+  } by {
+    grammar.pieces_are_capitals(reading.wordplay)
+  }
 
   letters = letters_in(replace(edit @draft, ""))
   if letters.is_empty() { return }
@@ -57,11 +106,41 @@ pub fn App.submit(edit self) {
 // Solvers write their working as in "s(tar)t" or "car + pet".
 const separators = ascii_set(" ()+-")
 
+spec fn spelled_by(draft: [u8]) -> [u8] {
+  draft.map(byte => byte.upper_ascii()).filter(byte => byte is not (' ' | '(' | ')' | '+' | '-'))
+}
+
+// Any piece can be typed, in either case.
+pub proof fn piece_can_be_typed(draft: [u8], letters: [u8]) {
+  require is_capitals(letters) and draft.equals_no_case_ascii(letters)
+  claim spelled_by(draft) == letters
+
+  prove draft.map(byte => byte.upper_ascii()) == letters
+}
+
 fn letters_in(draft: Str) -> Letters {
+  claim result == spelled_by(draft)
+
   draft.upper_ascii().bytes.filter(byte => not separators.has(byte))
 }
 
 pub fn App.ask_for_hint(edit self) {
+  // Until the clue is finished, it tells of an unsolved piece whose smaller pieces were solved.
+  spec was = old @attempt
+  claim was.is_all_solved()
+    or (@feedback is :hinted(hint)
+      and not was.is_solved(hint.piece)
+      and every smaller in hint.piece.all_smaller() { was.is_solved(smaller) })
+
+  // It shows nothing of any other piece, and leaves the learner's own work alone.
+  claim every letters: Letters {
+    (@feedback is :hinted(hint) and hint.piece.letters == letters)
+      or (@attempt.outlined.has(letters) == was.outlined.has(letters)
+        and @attempt.revealed.has(letters) == was.revealed.has(letters))
+  }
+
+  claim @attempt.clue == was.clue and @attempt.typed == was.typed and @draft == old @draft
+
   hint = @attempt.hint() else return
   @feedback = :hinted(hint)
   @count_if_finished()
@@ -75,15 +154,28 @@ pub fn App.explained_count(self, lesson: Lesson) -> Int { @explained.get(lesson)
 
 // Each lesson carries on from where it was left.
 pub fn App.choose_lesson(edit self, lesson: Lesson) {
+  claim @lesson == lesson
+  claim every other: Lesson {
+    if (old self).attempt_at(other) is some(was) {
+      @attempt_at(other) is some(now) and identical(now, was)
+    }
+  }
+
   if lesson == @lesson { return }
   @paused[@lesson] = @attempt
   @lesson = lesson
   @start(@paused.swap_remove(lesson) else Attempt.new(@setter.next_clue(lesson)))
 }
 
+spec fn App.attempt_at(self, lesson: Lesson) -> Attempt? {
+  if lesson == @lesson { @attempt } else { @paused.get(lesson) }
+}
+
 pub fn App.next_clue(edit self) { @start(Attempt.new(@setter.next_clue(@lesson))) }
 
 fn App.start(edit self, take attempt: Attempt) {
+  proved require has_one_reading(attempt.clue)
+
   @attempt = attempt
   @feedback = :new_clue
   @draft.clear()

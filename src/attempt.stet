@@ -31,11 +31,21 @@ pub fn Attempt.is_solved(self, piece: Piece) -> Bool {
 }
 
 // Knowing the answer isn't enough. The learner has to be able to explain it.
-pub fn Attempt.is_finished(self) -> Bool { @clue.wordplay.layers().all(piece => @is_solved(piece)) }
+pub fn Attempt.is_finished(self) -> Bool {
+  claim result == @is_all_solved()
+
+  @clue.wordplay.layers().all(piece => @is_solved(piece))
+}
+
+pub spec fn Attempt.is_all_solved(self) -> Bool {
+  every piece in @clue.wordplay.all_layers() {
+    @typed.has(piece.letters) or @revealed.has(piece.letters)
+  }
+}
 
 pub fn Attempt.credit(self) -> Size { @typed.size }
 
-spec fn Attempt.has_piece(self, letters: [u8]) -> Bool {
+pub spec fn Attempt.has_piece(self, letters: [u8]) -> Bool {
   any piece in @clue.wordplay.all_layers() { piece.letters == letters }
 }
 
@@ -92,7 +102,7 @@ fn Attempt.next_step(self, whole: Piece) -> Piece? {
 
 pub fn Attempt.hint(edit self) -> Hint? {
   // There's a hint until the clue is finished.
-  claim (result is none) == (old self).is_finished()
+  claim (result is none) == (old self).is_all_solved()
 
   // It's about an unsolved piece of this clue, whose smaller pieces were already solved.
   claim if result is some(hint) {

@@ -1,6 +1,6 @@
 // Says what counts as wordplay, for the claims on the setter and the reader. None of this runs, and
 // it calls neither of them.
-import ./clue { Definition }
+import ./clue { Clue, Definition }
 import ./piece { Piece, spaced }
 import ./stock
 
@@ -25,9 +25,23 @@ pub data Reading { definition: Definition, wordplay: Piece }
 
 // Whether a solver who knows the whole stock could read the text in this way.
 pub spec fn is_reading(text: [u8], reading: Reading) -> Bool {
+  opaque
+
   stock.cues(reading.wordplay.letters).has(reading.definition.words)
     and is_readable(reading.wordplay)
     and text.lower_ascii() == clue.printed(reading.definition, reading.wordplay).lower_ascii()
+}
+
+// Whether every reading that gives the printed length has the clue's own definition and wordplay.
+pub spec fn has_one_reading(set: Clue) -> Bool {
+  opaque
+
+  every reading: Reading {
+    if is_reading(clue.printed(set.definition, set.wordplay), reading)
+        and reading.wordplay.letters.size == set.answer.size {
+      reading.definition == set.definition and reading.wordplay == set.wordplay
+    }
+  }
 }
 
 // Wordplay that a solver might see in a clue. Unlike the setter, a solver puts the signal of a
@@ -82,6 +96,8 @@ pub proof fn words_rejoin(text: [u8]) {
 
 // Each anagram in the wordplay shuffles the letters of words that the text has.
 pub spec fn prints_anagrams(text: [u8], wordplay: Piece) -> Bool {
+  opaque
+
   every layer in wordplay.all_layers() {
     if layer.recipe is :changed(:anagram, _, source) {
       source.recipe is :as_written(words)
@@ -119,4 +135,18 @@ proof fn around_keeps_words(left: [u8], signal: [u8], right: [u8]) {
   words_of_spaced(left, right)
   words_of_spaced(left, signal)
   words_of_spaced(spaced(left, signal), right)
+}
+
+pub proof fn pieces_are_capitals(wordplay: Piece) {
+  require is_readable(wordplay)
+  claim every layer in wordplay.all_layers() { is_capitals(layer.letters) }
+
+  match wordplay.recipe {
+    :stands_for(_) | :as_written(_) => {}
+    :changed(change, _, source) => if change is not :anagram { pieces_are_capitals(source) }
+    :joined(_, one, other) | :wrapped(_, one, other, _) => {
+      pieces_are_capitals(one)
+      pieces_are_capitals(other)
+    }
+  }
 }

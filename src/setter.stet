@@ -37,20 +37,12 @@ pub fn Setter.next_clue(edit self, lesson: Lesson) -> Clue {
   }
 
   // The setter's own way is a reading, and the word that an anagram shuffles is in the clue.
-  claim is_reading(result.text(), Reading {
-    definition: result.definition,
-    wordplay: result.wordplay,
-  })
-
-  claim grammar.prints_anagrams(result.text(), result.wordplay) by { prints_its_anagrams(result) }
+  claim is_reading(result.text(), own_reading(result)) by { follows_from_stock(result) }
+  claim grammar.prints_anagrams(result.text(), result.wordplay) by { follows_from_stock(result) }
 
   // However a solver reads the clue to get that many letters, it's the setter's own way, with the
   // same definition and the same pieces around the same words.
-  claim every reading: Reading {
-    if is_reading(result.text(), reading) and reading.wordplay.letters.size == result.answer.size {
-      reading.definition == result.definition and reading.wordplay == result.wordplay
-    }
-  }
+  claim grammar.has_one_reading(result)
 
   if @unused_clue(lesson) is some(clue) { return clue }
   @used_answers.clear()
@@ -61,8 +53,9 @@ spec fn is_from_stock(clue: Clue) -> Bool {
   stock.cues(clue.answer).has(clue.definition.words) and grammar.is_from_stock(clue.wordplay)
 }
 
-proof fn prints_its_anagrams(clue: Clue) {
+proof fn follows_from_stock(clue: Clue) {
   require is_from_stock(clue)
+  claim is_reading(clue.text(), own_reading(clue))
   claim grammar.prints_anagrams(clue.text(), clue.wordplay)
 
   grammar.words_of_spaced(clue.definition.words, clue.wordplay.printed())
@@ -76,6 +69,18 @@ fn Setter.unused_clue(edit self, lesson: Lesson) -> Clue? {
       and is_from_stock(clue)
       and clue.text().size <= max_clue_size
       and not is_dull(clue.wordplay)
+  }
+
+  claim if result is some(clue) { grammar.has_one_reading(clue) }
+  claim if result is some(clue) {
+    clue.wordplay.all_layers().count(layer => layer.letters.size == 1) <= 1
+  }
+
+  claim if result is some(clue) {
+    not (old @used_answers).has(clue.answer)
+      and @used_answers.has(clue.answer)
+      and @used_answers.has_all(old @used_answers)
+      and @used_answers.size == (old @used_answers).size + 1
   }
 
   for shape in shuffled(lesson.shapes(), edit @rng) {
@@ -108,11 +113,21 @@ fn assemble(answer: Entry, shape: Shape, edit rng: Rng) -> List<Clue> {
 }
 
 fn is_fair(clue: Clue) -> Bool {
+  claim if result { grammar.has_one_reading(clue) }
+  claim every letters: Letters {
+    if result and letters.size == clue.answer.size {
+      reader.count_readings(clue.text(), letters) == if letters == clue.answer { 1 } else { 0 }
+    }
+  }
+
   text = clue.text()
-  own = Reading { definition: clue.definition, wordplay: clue.wordplay }
   not gives_piece_away(clue)
-    and reader.readings(text, clue.answer) == [own]
+    and reader.readings(text, clue.answer) == [own_reading(clue)]
     and reader.answers(text, clue.answer.size) == [clue.answer]
+}
+
+fn own_reading(clue: Clue) -> Reading {
+  Reading { definition: clue.definition, wordplay: clue.wordplay }
 }
 
 // Whether a word of the clue happens to spell a piece that the learner has to work out.

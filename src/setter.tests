@@ -41,8 +41,7 @@ test "every clue that can be assembled reads back to its own pieces" {
   for shape in each(Lesson.all).shapes() {
     for answer in stock.words {
       for clue in assemble(answer, shape, edit rng) {
-        own = Reading { definition: clue.definition, wordplay: clue.wordplay }
-        expect reader.readings(clue.text(), answer.letters).has(own)
+        expect reader.readings(clue.text(), answer.letters).has(own_reading(clue))
       }
     }
   }
