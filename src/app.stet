@@ -39,7 +39,7 @@ pub type App {
 
   claim is_true_of(@feedback, @attempt)
 
-spec fn is_true_of(feedback: Feedback, attempt: Attempt) -> Bool {
+pub spec fn is_true_of(feedback: Feedback, attempt: Attempt) -> Bool {
   match feedback {
     :new_clue => true
     :credited(letters) => attempt.typed.has(letters)

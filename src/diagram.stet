@@ -102,6 +102,9 @@ type Pen { across: Str, down: Str, style: Style }
 
 // An outline is dashed until its piece is solved.
 fn pen(attempt: Attempt, piece: Piece) -> Pen {
+  // Every box needs a pen, so no box is drawn for a piece that's still hidden.
+  proved require working.is_shown(attempt, piece)
+
   style = Style { color: working.color(attempt, piece) }
   if attempt.is_solved(piece) { return Pen { across: "─", down: "│", style } }
   Pen { across: "┄", down: "┆", style }

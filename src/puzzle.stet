@@ -54,6 +54,8 @@ fn progress(attempt: Attempt) -> Text {
 }
 
 fn working_row(attempt: Attempt, piece: Piece) {
+  proved require working.is_shown(attempt, piece)
+
   ui.row(() => {
     ui.styled_text(working.spelling(attempt, piece), wraps: false, width: :fixed(letters_width))
     ui.styled_text(working.explanation(attempt, piece), wraps: false, width: :fill)

@@ -3,10 +3,14 @@ import extra/tui { Color, Run, Style }
 import ./app { Feedback }
 import ./attempt { Attempt, Hint }
 import ./clue { Clue, capitalized }
+import ./piece { Piece }
 import ./stock
 import ./working
 
 pub fn about(feedback: Feedback, attempt: Attempt) -> List<Run> {
+  proved require app.is_true_of(feedback, attempt)
+  claim before Piece.text(named) { attempt.is_solved(named) }
+
   if attempt.is_finished() { return summing_up(attempt) }
 
   match feedback {
@@ -54,6 +58,8 @@ fn has_phrase(clue: Clue, phrase: Str) -> Bool {
 }
 
 fn about_hint(hint: Hint, attempt: Attempt) -> List<Run> {
+  proved require working.is_shown(attempt, hint.piece)
+
   if hint.is_revealed {
     return remark(:cyan, "Hint:", "that piece is {hint.piece.text()}.")
   }

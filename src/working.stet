@@ -2,6 +2,7 @@
 // screen only gets a piece's letters from here, so that an unsolved one isn't given away.
 import extra/tui { Color, Run, Style }
 import ./attempt { Attempt }
+import ./grammar { is_capitals }
 import ./piece { Change, Piece, Signal }
 import ./stock
 
@@ -10,6 +11,11 @@ const piece_colors: List<Color> = [:cyan, :yellow, :magenta, :numbered(208), :nu
 
 // Whether the screen has this piece, even if only as an outline.
 pub fn is_shown(attempt: Attempt, piece: Piece) -> Bool {
+  claim result
+    == (attempt.typed.has(piece.letters)
+      or attempt.revealed.has(piece.letters)
+      or attempt.outlined.has(piece.letters))
+
   attempt.is_solved(piece) or attempt.outlined.has(piece.letters)
 }
 
@@ -23,6 +29,17 @@ pub fn color(attempt: Attempt, piece: Piece) -> Color {
 // A piece's letters, or a question mark for each. The letters of a join or a wrap keep the colors
 // of the solved pieces that they came from.
 pub fn spelling(attempt: Attempt, piece: Piece) -> List<Run> {
+  proved require is_shown(attempt, piece)
+  claim if not attempt.is_solved(piece) {
+    result.size == 1
+      and result[0].text.size == piece.letters.size
+      and every byte in result[0].text.bytes { byte == '?' }
+  }
+
+  claim if attempt.is_solved(piece) and is_capitals(piece.letters) {
+    result.flat_map(run => run.text.bytes) == piece.letters
+  }
+
   if not attempt.is_solved(piece) {
     return [colored("?".repeat(piece.letters.size), attempt, piece)]
   }
@@ -47,6 +64,9 @@ fn segments(piece: Piece) -> List<(List<u8>, Piece)> {
 
 // Says how a piece is made, as in: RAT backward, because of “turned”.
 pub fn explanation(attempt: Attempt, piece: Piece) -> List<Run> {
+  proved require is_shown(attempt, piece)
+  claim before Piece.text(named) { attempt.is_solved(named) }
+
   match piece.recipe {
     :stands_for(cue) => [plain(cue_explanation(cue, piece.letters))]
     :as_written(words) => [plain("the letters of “{words}”, just as they are")]
@@ -87,6 +107,8 @@ fn reason(signal: Signal) -> Text {
 }
 
 fn mention(attempt: Attempt, piece: Piece) -> Run {
+  claim result.text == if attempt.is_solved(piece) { piece.text() } else { "something" }
+
   if attempt.is_solved(piece) { colored(piece.text(), attempt, piece) } else { plain("something") }
 }
 
