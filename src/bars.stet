@@ -6,6 +6,8 @@ import ./app { App }
 pub const dim = Style { dim: true }
 
 pub fn header(app: App, title: Str) {
+  claim any ui.label(content: content) returned _ { content == "Credit {app.credit}" }
+
   ui.row(gap: 2, () => {
     ui.label("Cryptic Clues in Layers", style: Style { bold: true })
     ui.label(title, style: Style { color: :cyan })

@@ -68,6 +68,9 @@ fn working_row(attempt: Attempt, piece: Piece) {
 }
 
 fn guess_line(edit app: App) {
+  // No Enter in the input goes untried.
+  claim after ui.text_input returned true { App.submit called }
+
   is_finished = app.attempt.is_finished()
   ui.row(gap: 1, () => {
     ui.label("›", style: Style { color: :cyan, bold: true })

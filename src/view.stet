@@ -7,6 +7,9 @@ import ./puzzle
 
 // This runs again after every key, so the screens only change the state inside a handler.
 pub fn show(edit app: App) {
+  // A guess is only tried when the input reports Enter.
+  claim before App.submit(_) { last ui.text_input returned true }
+
   ui.column(height: :fill, padding: (1, 0), () => match app.screen {
     :lessons => menu.show(edit app)
     :puzzle => puzzle.show(edit app)

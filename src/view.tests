@@ -175,3 +175,62 @@ test "the screen spells just the pieces that are solved" (seed: Int, lesson: Les
     expect screen.contains("Credit {typed.size}")
   }
 }
+
+type Step = hint | type_piece(u8) | miss | skip | crib | change_lesson(Lesson)
+type Steps = List<Step> where it.size <= 24
+
+// What the learner should have on one clue, in plain words.
+data Sheet { pieces: List<Text>, solved: Set<Text> = Set(), outlined: Set<Text> = Set() }
+
+fn Play.new_sheet(self) -> Sheet {
+  Sheet { pieces: @app.attempt.clue.wordplay.layers().map(piece => piece.text()) }
+}
+
+test "keys agree with a plain score sheet, across clues and lessons" (seed: Int, steps: Steps) {
+  set_time_limit(120s)
+  var play = Play.new(seed), lesson = Lesson.joining, sheets = Map<Lesson, Sheet>(), credit = 0
+  _ = play.press("1")
+  sheets[lesson] = play.new_sheet()
+  for step in steps {
+    var sheet = copy sheets[lesson]
+    match step {
+      :hint => {
+        _ = play.press("?")
+        next = sheet.pieces.first_where(piece => not sheet.solved.has(piece))
+          else panic("it's unfinished")
+        if sheet.outlined.has(next) { sheet.solved.add(next) } else { sheet.outlined.add(next) }
+      }
+      :type_piece(at) => {
+        piece = sheet.pieces[at % sheet.pieces.size]
+        _ = play.press("{piece.lower_ascii()}\r")
+        if not sheet.solved.has(piece) { credit += 1 }
+        sheet.solved.add(piece)
+      }
+      :miss => _ = play.press("{sheet.pieces[0]}qq\r")
+      :skip => {
+        _ = play.press(ctrl_n)
+        sheet = play.new_sheet()
+      }
+      :crib => _ = play.press("\t\t")
+      :change_lesson(other) => {
+        _ = play.press(escape)
+        _ = play.press("{other.key}")
+        lesson = other
+        sheet = sheets.get(lesson) else play.new_sheet()
+      }
+    }
+
+    screen = play.press("")
+    expect screen.contains("Credit {credit} ") or screen.contains("Credit {credit}\n")
+    expect screen.contains(" {sheet.solved.size} of {sheet.pieces.size} pieces")
+    spelled = spelled_out(screen.replace("Ctrl-N", ""))
+    expect sheet.pieces.all(piece => spelled.has(piece) == sheet.solved.has(piece))
+
+    if sheet.solved.size == sheet.pieces.size {
+      _ = play.press("\r")
+      sheet = play.new_sheet()
+    }
+
+    sheets[lesson] = sheet
+  }
+}
