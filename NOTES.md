@@ -1,7 +1,9 @@
 # Notes
 
 ## Open questions
-None.
+- Does a lesson have to use every last answer before it starts over, as the rule below says? The
+  setter makes one random try at each answer's wordplay, so today it can start over with a few
+  unused. Keeping the rule exactly would take an exhaustive search at the end of each lesson.
 
 ## Rules that must always hold
 1. The wordplay makes exactly the letters of the answer.
