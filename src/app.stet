@@ -114,8 +114,6 @@ spec fn spelled_by(draft: [u8]) -> [u8] {
 pub proof fn piece_can_be_typed(draft: [u8], letters: [u8]) {
   require is_capitals(letters) and draft.equals_no_case_ascii(letters)
   claim spelled_by(draft) == letters
-
-  prove draft.map(byte => byte.upper_ascii()) == letters
 }
 
 fn letters_in(draft: Str) -> Letters {

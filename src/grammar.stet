@@ -83,15 +83,11 @@ pub proof fn words_of_spaced(left: [u8], right: [u8]) {
   claim words_of(spaced(left, right)) == words_of(left) + words_of(right)
 
   prove spaced(left, right).lower_ascii() == left.lower_ascii() + [' '] + right.lower_ascii()
-
-  parts_join(left.lower_ascii(), ' ', right.lower_ascii())
 }
 
 pub proof fn words_rejoin(text: [u8]) {
   claim words_of(text).join(" ") == text.lower_ascii()
   claim text.equals_no_case_ascii(words_of(text).join(" "))
-
-  parts_rejoin(text.lower_ascii(), words_of(text), " ")
 }
 
 // Each anagram in the wordplay shuffles the letters of words that the text has.
@@ -118,23 +114,11 @@ pub proof fn anagrams_are_printed(text: [u8], wordplay: Piece) {
       words_of_spaced(source.printed(), signal.words)
       if change is not :anagram { anagrams_are_printed(text, source) }
     }
-    :joined(signal, one, other) | :wrapped(signal, one, other, _) => {
-      around_keeps_words(one.printed(), signal.words, other.printed())
-      around_keeps_words(other.printed(), signal.words, one.printed())
+    :joined(_, one, other) | :wrapped(_, one, other, _) => {
       anagrams_are_printed(text, one)
       anagrams_are_printed(text, other)
     }
   }
-}
-
-proof fn around_keeps_words(left: [u8], signal: [u8], right: [u8]) {
-  claim every word in words_of(left) + words_of(right) {
-    words_of(piece.around(left, signal, right)).has(word)
-  }
-
-  words_of_spaced(left, right)
-  words_of_spaced(left, signal)
-  words_of_spaced(spaced(left, signal), right)
 }
 
 pub proof fn pieces_are_capitals(wordplay: Piece) {

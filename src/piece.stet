@@ -173,7 +173,6 @@ pub fn Piece.wording(self) -> Text {
     :piece(smaller) => smaller.wording()
   })
 
-  prove every at in 0..parts.size { texts[at] == parts[at].printed() }
   prove texts == parts.map(part => part.printed())
   texts.join(" ")
 }

@@ -100,12 +100,6 @@ fn ways(words: [Str], letters: [u8]) -> List<Piece> {
   // A signal needs other words to act on.
   if words.size == 1 { return found }
   for start in 0..words.size {
-    invariant every made: Piece {
-      if reads_as(words, letters, made) and (not has_signal(made) or start_of(made) < start) {
-        found.has(made)
-      }
-    }
-
     for end in start..min(start + stock.max_signal_words, words.size) + 1 {
       invariant every made: Piece {
         if reads_as(words, letters, made)
@@ -209,17 +203,7 @@ fn joins_at(signal: Signal, main: [Str], other: [Str], letters: [u8], at: Size) 
   }
 
   sources = pairs(main, letters[..at], other, letters[at..])
-  found = sources.map(((first, second)) => piece.join(signal, first, second))
-  prove every made: Piece {
-    if is_join(made, signal, main, other, letters) and gap(made) == at { found.has(made) }
-  } by {
-    if made.recipe is :joined(_, first, second) {
-      prove first.letters == letters[..at] and second.letters == letters[at..]
-      prove sources.has((first, second))
-    }
-  }
-
-  found
+  sources.map(((first, second)) => piece.join(signal, first, second))
 }
 
 fn wraps(signal: Signal, main: [Str], other: [Str], letters: [u8]) -> List<Piece> {
@@ -229,10 +213,6 @@ fn wraps(signal: Signal, main: [Str], other: [Str], letters: [u8]) -> List<Piece
 
   var found = List<Piece>()
   for to in 2..letters.size {
-    invariant every made: Piece {
-      if is_wrap(made, signal, main, other, letters) and last_gap(made) < to { found.has(made) }
-    }
-
     for from in 1..to {
       invariant every made: Piece {
         if is_wrap(made, signal, main, other, letters)
@@ -264,19 +244,7 @@ fn wraps_at(
   }
 
   sources = pairs(main, letters[..from] + letters[to..], other, letters[from..to])
-  found = sources.map(((outer, inner)) => piece.wrap(signal, outer, inner, from))
-  prove every made: Piece {
-    if is_wrap(made, signal, main, other, letters) and gap(made) == from and last_gap(made) == to {
-      found.has(made)
-    }
-  } by {
-    if made.recipe is :wrapped(_, outer, inner, _) {
-      prove outer.letters == letters[..from] + letters[to..] and inner.letters == letters[from..to]
-      prove sources.has((outer, inner))
-    }
-  }
-
-  found
+  sources.map(((outer, inner)) => piece.wrap(signal, outer, inner, from))
 }
 
 fn pairs(
@@ -321,10 +289,7 @@ fn reversals(signal: Signal, words: [Str], letters: [u8]) -> List<Piece> {
   prove every made: Piece {
     if is_change(made, :reverse, signal, words, letters) { found.has(made) }
   } by {
-    if made.recipe is :changed(_, _, source) {
-      reversed_twice(source.letters)
-      prove sources.has(source)
-    }
+    if made.recipe is :changed(_, _, source) { prove sources.has(source) }
   }
 
   found
@@ -360,24 +325,11 @@ fn trims_of(change: Change, signal: Signal, words: [Str], letters: [u8], lost: u
 
   whole = if change is :behead { [lost] + letters } else { letters + [lost] }
   sources = ways(words, whole)
-  found = sources.map(source => if change is :behead {
+  sources.map(source => if change is :behead {
     piece.behead(signal, source)
   } else {
     piece.curtail(signal, source)
   })
-
-  prove every made: Piece {
-    if is_change(made, change, signal, words, letters) and lost_letter(made) == lost {
-      found.has(made)
-    }
-  } by {
-    if made.recipe is :changed(_, _, source) {
-      prove source.letters == whole
-      prove sources.has(source)
-    }
-  }
-
-  found
 }
 
 fn anagrams(signal: Signal, words: [Str], letters: [u8]) -> List<Piece> {

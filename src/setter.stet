@@ -38,7 +38,7 @@ pub fn Setter.next_clue(edit self, lesson: Lesson) -> Clue {
 
   // The setter's own way is a reading, and the word that an anagram shuffles is in the clue.
   claim is_reading(result.text(), own_reading(result)) by { follows_from_stock(result) }
-  claim grammar.prints_anagrams(result.text(), result.wordplay) by { follows_from_stock(result) }
+  claim grammar.prints_anagrams(result.text(), result.wordplay)
 
   // However a solver reads the clue to get that many letters, it's the setter's own way, with the
   // same definition and the same pieces around the same words.
@@ -58,6 +58,7 @@ proof fn follows_from_stock(clue: Clue) {
   claim is_reading(clue.text(), own_reading(clue))
   claim grammar.prints_anagrams(clue.text(), clue.wordplay)
 
+  // The wordplay's words are among the clue's, whichever end the definition is at.
   grammar.words_of_spaced(clue.definition.words, clue.wordplay.printed())
   grammar.words_of_spaced(clue.wordplay.printed(), clue.definition.words)
   grammar.anagrams_are_printed(clue.text(), clue.wordplay)

@@ -23,7 +23,6 @@ proof fn definition_stands_in(words: [Str], reading: Reading) {
 
   grammar.words_of_spaced(cue, reading.wordplay.printed())
   grammar.words_of_spaced(reading.wordplay.printed(), cue)
-  grammar.words_rejoin(cue)
   case_keeps_word_count(cue)
 }
 
@@ -129,6 +128,7 @@ proof fn splits_at_signal(made: Piece) {
   require has_signal(made)
   claim words_of(made.printed()) == left_of(made) + signal_words(signal_of(made)) + right_of(made)
 
+  // A space between two texts is a break between their words, whichever side the signal is on.
   match made.recipe {
     :changed(_, signal, source) => {
       grammar.words_of_spaced(signal.words, source.printed())
@@ -187,5 +187,4 @@ proof fn signal_stands_in(words: [Str], made: Piece) {
 
   splits_at_signal(made)
   signal_is_looked_up(made)
-  prove words[start..end] == signal_words(signal_of(made))
 }
