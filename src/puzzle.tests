@@ -1,5 +1,7 @@
 import ./clue { Clue, Definition }
+import ./piece { Signal }
 import ./samples { after }
+import ./stock { Device }
 
 // The middle of the screen, which has 78 columns and 17 rows in a window of 80 by 24.
 fn drawn(attempt: Attempt) -> Text {
@@ -21,4 +23,45 @@ test "the working names the whole of a long signal" {
   var attempt = attempt_at("competent", able)
   while attempt.hint() is not none {}
   expect drawn(attempt).contains("because of “losing its head”")
+}
+
+// This device, at work on the stock's longest word.
+fn longest_wordplay(device: Device, signal: Signal) -> Piece {
+  word = stock.words.map(entry => entry.letters).max_by(letters => letters.size)
+    else panic("the stock has words")
+  cued = piece.stands_for("cue", word)
+  match device {
+    :change(:reverse) => piece.reverse(signal, cued)
+    :change(:behead) => piece.behead(signal, cued)
+    :change(:curtail) => piece.curtail(signal, cued)
+    :change(:anagram) => piece.anagram(signal, piece.as_written(cued.text()), word.sorted())
+      else panic("they're the same letters")
+    :join =>
+      piece.join(signal, piece.stands_for("cue", word[..1]), piece.stands_for("cue", word[1..]))
+    :wrap => {
+      outer = piece.stands_for("cue", word[..1] + word[2..])
+      piece.wrap(signal, outer, piece.stands_for("cue", word[1..2]), 1)
+    }
+  }
+}
+
+// A widget ends in an ellipsis if it's cut short.
+fn expect_whole_working(wordplay: Piece) {
+  var typed = attempt_at("definition", wordplay), hinted = attempt_at("definition", wordplay)
+  _ = typed.guess(wordplay.letters)
+  while hinted.hint() is not none {}
+  expect drawn(typed).contains(" +1 ") and not drawn(typed).contains("…")
+  expect drawn(hinted).contains(" hint ") and not drawn(hinted).contains("…")
+}
+
+test "the working has room for every signal and every cue in the stock" {
+  for device in stock.devices {
+    for signal in stock.signals(device) { expect_whole_working(longest_wordplay(device, signal)) }
+  }
+
+  for size in 1..=letters_width {
+    for letters in stock.letters_of_size(size) {
+      for cue in stock.cues(letters) { expect_whole_working(piece.stands_for(cue, letters)) }
+    }
+  }
 }

@@ -136,6 +136,7 @@ test "a terminal of 80 by 24 has room for the diagram and the working" (seed: In
   screen = play.press("{lesson.key}" + "?".repeat(12))
   expect screen.contains("Explained!") and screen.contains("definition")
   expect screen.count(" hint  │") == play.app.attempt.clue.wordplay.layers().size
+  expect not screen.contains("…")
 }
 
 type Move = hint | type_piece(u8) | miss
@@ -223,6 +224,7 @@ test "keys agree with a plain score sheet, across clues and lessons" (seed: Int,
     screen = play.press("")
     expect screen.contains("Credit {credit} ") or screen.contains("Credit {credit}\n")
     expect screen.contains(" {sheet.solved.size} of {sheet.pieces.size} pieces")
+    expect not screen.contains("…")
     spelled = spelled_out(screen.replace("Ctrl-N", ""))
     expect sheet.pieces.all(piece => spelled.has(piece) == sheet.solved.has(piece))
 
