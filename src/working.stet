@@ -98,8 +98,8 @@ fn cue_explanation(cue: Str, letters: [u8]) -> Text {
 pub table effect(change: Change) -> Str {
   :reverse => "backward"
   :anagram => "shuffled"
-  :behead  => "without its first letter"
-  :curtail => "without its last letter"
+  :behead  => "minus first letter"
+  :curtail => "minus last letter"
 }
 
 fn reason(signal: Signal) -> Text {
