@@ -1,11 +1,11 @@
 import ./clue { Clue, Definition }
 import ./piece { Signal }
-import ./samples { after }
+import ./samples { after, start_after }
 import ./stock { Device }
 
 // The middle of the screen, which has 78 columns and 17 rows in a window of 80 by 24.
-fn drawn(attempt: Attempt) -> Text {
-  var session = ui.Session.new((78, 17))
+fn drawn(attempt: Attempt, size: (Int, Int) = (78, 17)) -> Text {
+  var session = ui.Session.new(size)
   frame =
     session.render((edit provider) => with ui.View = edit provider { clue_and_working(attempt) })
 
@@ -64,4 +64,14 @@ test "the working has room for every signal and every cue in the stock" {
       for cue in stock.cues(letters) { expect_whole_working(piece.stands_for(cue, letters)) }
     }
   }
+}
+
+// It may be wrapped, or have the sides of boxes between its words.
+fn has_start_clue(screen: Str) -> Bool {
+  words = screen.replace("│", " ").replace("┆", " ").words().list()
+  words.join(" ").contains("Begin rodent turned inside street (5)")
+}
+
+test "a small window doesn't cut off the end of the clue" {
+  expect has_start_clue(drawn(start_after("RAT"), (36, 5)))
 }
