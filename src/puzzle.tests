@@ -75,3 +75,11 @@ fn has_start_clue(screen: Str) -> Bool {
 test "a small window doesn't cut off the end of the clue" {
   expect has_start_clue(drawn(start_after("RAT"), (36, 5)))
 }
+
+test "the whole clue is shown wherever it would fit by itself" {
+  attempt = start_after(each("", "?", "RAT TAR", "ST RAT TAR START"))
+  for columns in 6..=78 {
+    needed = tui.wrap([tui.Run { text: "{attempt.clue.text()} (5)" }], columns).size
+    for rows in needed..=17 { expect has_start_clue(drawn(attempt, (columns, rows))) }
+  }
+}
