@@ -33,4 +33,4 @@
 - An answer isn't used again until a lesson has run out of unused ones.
 - Each lesson keeps its clue while the learner tries another. Nothing is saved between runs.
 - A small window drops the list of pieces if that makes room for the diagram, and otherwise drops
-  the diagram.
+  the diagram. The clue's own words get their room before either.

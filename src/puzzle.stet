@@ -1,6 +1,6 @@
 // The screen for working on a clue, and its keys.
 import extra/term_ui as ui
-import extra/tui { Style }
+import extra/tui { Run, Style }
 import ./app { App }
 import ./attempt { Attempt }
 import ./bars { dim, header, key_bar }
@@ -31,11 +31,20 @@ fn clue_and_working(attempt: Attempt) {
         ui.label(progress(attempt), style: dim)
       }
     } else {
-      ui.text("{attempt.clue.text()} ({attempt.clue.answer.size})", style: Style { bold: true })
-      ui.text("The diagram needs a larger window.", style: dim)
-      working_panel(attempt, :fill)
+      without_diagram(attempt, columns, rows)
     }
   })
+}
+
+// The clue's height is fixed, or the layout would give some of its rows to what's below it.
+fn without_diagram(attempt: Attempt, columns: Size, rows: Size) {
+  text = "{attempt.clue.text()} ({attempt.clue.answer.size})"
+  clue_rows = tui.wrap([Run { text }], columns).size
+  ui.column(height: :fixed(clue_rows), () => ui.text(text, style: Style { bold: true }))
+  if clue_rows < rows {
+    ui.text("The diagram needs a larger window.", style: dim)
+    working_panel(attempt, :fill)
+  }
 }
 
 fn working_panel(attempt: Attempt, height: ui.Length) {
