@@ -90,6 +90,11 @@ test "a lesson is chosen by its number or by the arrows" {
     and play.app.attempt.clue.wordplay.recipe is :wrapped(_, _, _, _)
 }
 
+test "a seed gives a lesson the same clue, whether it's chosen by its number or by the arrows" {
+  var by_number = Play.new(), by_arrows = Play.new()
+  expect by_arrows.press("{down}{down}\r") == by_number.press("3")
+}
+
 test "a lesson keeps its clue while another is tried" {
   var play = Play.new()
   _ = play.press("\rair\r{escape}")
