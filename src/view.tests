@@ -95,6 +95,20 @@ test "a seed gives a lesson the same clue, whether it's chosen by its number or 
   expect by_arrows.press("{down}{down}\r") == by_number.press("3")
 }
 
+type Arrows = List<Bool> where it.size <= 12
+
+test "looking through the lessons changes nothing" (seed: Int, lesson: Lesson, arrows: Arrows) {
+  var direct = Play.new(seed), browsing = Play.new(seed)
+  _ = direct.press("1?ab{escape}")
+  _ = browsing.press("1?ab{escape}")
+  for is_down in arrows {
+    _ = browsing.press(if is_down { down } else { up })
+  }
+
+  expect browsing.press("{lesson.key}") == direct.press("{lesson.key}")
+  expect browsing.press(ctrl_n) == direct.press(ctrl_n)
+}
+
 test "a lesson keeps its clue while another is tried" {
   var play = Play.new()
   _ = play.press("\rair\r{escape}")
