@@ -31,6 +31,9 @@
 - A clue has at most 48 characters, and at most one piece of a single letter. No two of its pieces
   have the same letters, and its wordplay never just adds S, D, ED, R or ER to a stock word.
 - An answer isn't used again until a lesson has run out of unused ones.
-- Each lesson keeps its clue while the learner tries another. Nothing is saved between runs.
+- Each lesson keeps its clue while the learner tries another, but not a half-typed guess. Nothing is
+  saved between runs.
+- A seed gives the same clues if they're asked for in the same order, from the same lessons. Moving
+  the menu's highlight changes nothing.
 - A small window drops the list of pieces if that makes room for the diagram, and otherwise drops
   the diagram. The clue's own words get their room before either.

@@ -19,6 +19,8 @@ pub type Screen = lessons | puzzle | crib
 pub type App {
   setter: Setter,
   pub screen: Screen = :lessons,
+  // Where the menu's highlight is. That lesson isn't opened until the learner starts it.
+  pub highlighted: Lesson = :joining,
   pub readonly lesson: Lesson,
   pub readonly attempt: Attempt,
   // The clue that each of the other lessons was left on.

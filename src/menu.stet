@@ -19,22 +19,26 @@ pub fn show(edit app: App) {
   })
 
   lessons = Lesson.all
-  chosen = ui.list("lessons", lessons.size, Int(app.lesson), height: :fixed(lessons.size), at => {
+  height = ui.Length.fixed(lessons.size)
+  chosen = ui.list("lessons", lessons.size, Int(app.highlighted), height: height, at => {
     lesson_row(lessons[at], app.explained_count(lessons[at]))
   })
 
-  app.choose_lesson(lessons[chosen])
+  app.highlighted = lessons[chosen]
 
   key_bar([("↑↓", "choose"), ("Enter", "start"), ("q", "quit")])
-  if ui.is_pressed(:enter) { app.screen = :puzzle }
+  if ui.is_pressed(:enter) { open(edit app, lessons[chosen]) }
   for lesson in lessons {
-    if ui.is_pressed(:char(lesson.key)) {
-      app.choose_lesson(lesson)
-      app.screen = :puzzle
-    }
+    if ui.is_pressed(:char(lesson.key)) { open(edit app, lesson) }
   }
 
   if ui.is_pressed(:char('q')) or ui.is_pressed(:escape) { ui.quit() }
+}
+
+fn open(edit app: App, lesson: Lesson) {
+  app.choose_lesson(lesson)
+  app.highlighted = lesson
+  app.screen = :puzzle
 }
 
 fn lesson_row(lesson: Lesson, explained: Int) {
