@@ -76,6 +76,13 @@ fn reversal(signal: Signal, cue: Str, letters: Str) -> Piece {
   piece.reverse(signal, piece.stands_for(cue, letters))
 }
 
+test "a clue is unfair if taking a word as it's written gives a second reading" {
+  // TEN in PAT, or all of NET in TAP backward.
+  ten = reversal(before("retreating"), "mesh", "NET")
+  clue = clue_for("obvious", piece.wrap(before("inside"), piece.stands_for("tap", "PAT"), ten, 2))
+  expect clue.text() == "Obvious retreating mesh inside tap" and not is_fair(clue)
+}
+
 test "a clue with a second answer is unfair" {
   (text, clue) = each(
     (
