@@ -45,13 +45,13 @@ pub spec fn has_one_reading(set: Clue) -> Bool {
 }
 
 // Wordplay that a solver might see in a clue. Unlike the setter, a solver puts the signal of a
-// reversal, trim or anagram on either side of its words.
+// reversal, trim or anagram on either side of its words, and may take any words as they're written.
 pub spec fn is_readable(piece: Piece) -> Bool {
   claim if result { piece.letters.size > 0 }
 
   is_capitals(piece.letters) and match piece.recipe {
     :stands_for(cue) => stock.cues(piece.letters).has(cue)
-    :as_written(_) => false
+    :as_written(_) => true
     :changed(change, signal, source) => (any known in stock.signals(:change(change)) {
       known.words == signal.words
     }) and if change is :anagram { source.recipe is :as_written(_) } else { is_readable(source) }
