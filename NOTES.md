@@ -15,8 +15,8 @@
 5. The diagram puts each piece around exactly the clue words that it explains.
 6. A clue is fair: it has just one answer of the printed length, and its words reach that answer in
    just one way, so a piece that I got by reading it correctly is never turned down. That holds if I
-   know the whole stock, try the definition at either end, and try a reversal, trim or anagram
-   signal on the words at either side of it.
+   know the whole stock, take any word as it's written, try the definition at either end, and try a
+   reversal, trim or anagram signal on the words at either side of it.
 7. Every lesson has well over a hundred answers.
 
 ## Other rules

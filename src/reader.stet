@@ -85,7 +85,7 @@ fn ways(words: [Str], letters: [u8]) -> List<Piece> {
     if reads_as(words, letters, made) { result.has(made) }
   }
 
-  var found = cues_read(words, letters)
+  var found = cues_read(words, letters) + read_as_written(words, letters)
   prove every made: Piece {
     if reads_as(words, letters, made) and has_signal(made) {
       words.size > 1
@@ -119,12 +119,27 @@ fn ways(words: [Str], letters: [u8]) -> List<Piece> {
 
 fn cues_read(words: [Str], letters: [u8]) -> List<Piece> {
   claim every made: Piece {
-    if reads_as(words, letters, made) and not has_signal(made) { result.has(made) }
+    if reads_as(words, letters, made) and made.recipe is :stands_for(_) { result.has(made) }
   } by {
     grammar.words_rejoin(made.printed())
   }
 
   stock.cues(letters).filter(cue => says(words, cue)).map(cue => piece.stands_for(cue, letters))
+}
+
+fn read_as_written(words: [Str], letters: [u8]) -> List<Piece> {
+  claim every made: Piece {
+    if reads_as(words, letters, made) and made.recipe is :as_written(_) { result.has(made) }
+  }
+
+  written = piece.as_written(words.join(" "))
+  prove every made: Piece {
+    if reads_as(words, letters, made) and made.recipe is :as_written(_) { made == written }
+  } by {
+    grammar.words_rejoin(made.printed())
+  }
+
+  if written.letters == letters { [written] } else { [] }
 }
 
 fn with_signal_at(words: [Str], start: Size, end: Size, letters: [u8]) -> List<Piece> {
