@@ -35,6 +35,25 @@ test "a lesson doesn't start over while a plain reversal is unused" (seed: Int) 
   expect setter.next_clue(:reversing).answer == "KEEP".bytes
 }
 
+fn Setter.next_answers(edit self, lesson: Lesson, count: Size) -> List<Letters> {
+  List.filled_by(count, _ => @next_clue(lesson).answer)
+}
+
+test "Three layers doesn't start over with answers to spare" {
+  set_time_limit(120s)
+  var setter = Setter.new(1)
+  answers = setter.next_answers(:three_deep, 600)
+  count = Set.of(answers).size
+  expect Set.of(answers[..count]).size == count
+}
+
+test "Trimming doesn't repeat itself because Wrapping has run out" {
+  var setter = Setter.new(1)
+  earlier = setter.next_answers(:trimming, 50)
+  _ = setter.next_answers(:wrapping, 200)
+  expect Set.of(earlier + setter.next_answers(:trimming, 50)).size == 100
+}
+
 test "every clue that can be assembled reads back to its own pieces" {
   set_time_limit(120s)
   var rng = random.new(1)
