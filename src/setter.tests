@@ -54,6 +54,21 @@ test "Trimming doesn't repeat itself because Wrapping has run out" {
   expect Set.of(earlier + setter.next_answers(:trimming, 50)).size == 100
 }
 
+test "a lesson that has given a used answer never has a new one, however they're mixed" {
+  set_time_limit(120s)
+  favorite = each(Lesson.all)
+  var setter = Setter.new(Int(favorite)), rng = random.new(Int(favorite))
+  var seen = Set<Letters>(), repeating = Set<Lesson>()
+  for _ in 0..800 {
+    lesson = if rng.chance(0.8) { favorite } else { shuffled(Lesson.all, edit rng)[0] }
+    answer = setter.next_clue(lesson).answer
+    if seen.has(answer) { repeating.add(lesson) } else { expect not repeating.has(lesson) }
+    seen.add(answer)
+  }
+
+  expect repeating.has(favorite)
+}
+
 test "every clue that can be assembled reads back to its own pieces" {
   set_time_limit(120s)
   var rng = random.new(1)
