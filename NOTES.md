@@ -1,10 +1,5 @@
 # Notes
 
-## Open questions
-- Does a lesson have to use every last answer before it starts over, as the rule below says? The
-  setter makes one random try at each answer's wordplay, so today it can start over with a few
-  unused. Keeping the rule exactly would take an exhaustive search at the end of each lesson.
-
 ## Rules that must always hold
 1. The wordplay makes exactly the letters of the answer.
 2. A correct piece earns me credit, whatever order I type the pieces in. Nothing else does, and
@@ -30,7 +25,8 @@
   the same for every clue, so they don't count as giving a piece away.
 - A clue has at most 48 characters, and at most one piece of a single letter. No two of its pieces
   have the same letters, and its wordplay never just adds S, D, ED, R or ER to a stock word.
-- An answer isn't used again until a lesson has run out of unused ones.
+- A lesson doesn't give an answer that has come up in any lesson until it has run out of unused ones.
+  Then it goes through its answers again, and the other lessons carry on as they were.
 - Each lesson keeps its clue while the learner tries another, but not a half-typed guess. Nothing is
   saved between runs.
 - A seed gives the same clues if they're asked for in the same order, from the same lessons. Moving

@@ -11,7 +11,39 @@ import ./stock { Entry }
 // A longer clue is a chore to read, and its diagram might not fit in 80 columns.
 const max_clue_size = 48
 
-pub type Setter { rng: Rng, used_answers: Set<Letters> = Set() }
+// Some answers have a lot of wordplay, of which only a little makes a good clue.
+const tries_per_answer = 100
+
+// A lesson's answers are those that this seed finds a clue for. They're the same in every game, so
+// bad luck can't make a lesson seem to have run out.
+const standby_seed = 0
+
+pub type Setter {
+  rng: Rng,
+  used_answers: Set<Letters> = Set(),
+  // For each lesson that has run out and started over, the answers that it has given since.
+  reused_answers: Map<Lesson, Set<Letters>> = Map(),
+  // The positions in `stock.words` that are known to have no clue of a shape. Finding out is slow.
+  dead_ends: Map<Shape, Set<Int>> = Map(),
+}
+  claim every lesson, _ in @reused_answers { has_run_out(lesson, @used_answers) }
+  claim every shape, positions in @dead_ends {
+    every at in positions { find_clue(at, shape, standby_seed) is none }
+  }
+
+spec fn is_free(at: Int, shape: Shape, used: Set<Letters>) -> Bool {
+  0 <= at < stock.words.size
+    and not used.has(stock.words[at].letters)
+    and find_clue(at, shape, standby_seed) is not none
+}
+
+spec fn is_used_up(shape: Shape, used: Set<Letters>) -> Bool {
+  every at in 0..stock.words.size { not is_free(at, shape, used) }
+}
+
+spec fn has_run_out(lesson: Lesson, used: Set<Letters>) -> Bool {
+  every shape in lesson.shapes() { is_used_up(shape, used) }
+}
 
 pub fn Setter.new(seed: i128) -> Setter { Setter { rng: random.new(seed) } }
 
@@ -24,10 +56,11 @@ pub fn Setter.next_clue(edit self, lesson: Lesson) -> Clue {
   claim result.text().size <= 48
   claim result.wordplay.all_layers().count(layer => layer.letters.size == 1) <= 1
 
-  // The answer is a new one, unless the record of used answers has just been started again.
-  claim @used_answers.has(result.answer)
-  claim @used_answers.size == 1
-    or (not (old @used_answers).has(result.answer) and @used_answers.has_all(old @used_answers))
+  // The answer is a new one, unless all of the lesson's have been used. None is ever forgotten.
+  claim if (old @used_answers).has(result.answer) { has_run_out(lesson, old @used_answers) }
+  claim every letters: Letters {
+    @used_answers.has(letters) == ((old @used_answers).has(letters) or letters == result.answer)
+  }
 
   // Of all the letters that would fit, the clue's words reach only its answer, and in just one way.
   claim every letters: Letters {
@@ -37,16 +70,24 @@ pub fn Setter.next_clue(edit self, lesson: Lesson) -> Clue {
   }
 
   // The setter's own way is a reading, and the word that an anagram shuffles is in the clue.
-  claim is_reading(result.text(), own_reading(result)) by { follows_from_stock(result) }
+  claim is_reading(result.text(), own_reading(result))
   claim grammar.prints_anagrams(result.text(), result.wordplay)
 
   // However a solver reads the clue to get that many letters, it's the setter's own way, with the
   // same definition and the same pieces around the same words.
   claim grammar.has_one_reading(result)
 
-  if @unused_clue(lesson) is some(clue) { return clue }
-  @used_answers.clear()
-  @unused_clue(lesson) else panic("the stock has clues for every lesson")
+  (shape, at) = @choose(lesson, @reused_answers.get(lesson) else @used_answers) else {
+    @reused_answers[lesson] = Set()
+    @choose(lesson, Set()) else panic("the stock has clues for every lesson")
+  }
+
+  clue = find_clue(at, shape, @rng.below(Int.max_value()))
+    else find_clue(at, shape, standby_seed)
+    else panic("it was chosen for having one")
+  @used_answers.add(clue.answer)
+  if edit @reused_answers.get(lesson) is some(reused) { reused.add(clue.answer) }
+  clue
 }
 
 spec fn is_from_stock(clue: Clue) -> Bool {
@@ -64,36 +105,59 @@ proof fn follows_from_stock(clue: Clue) {
   grammar.anagrams_are_printed(clue.text(), clue.wordplay)
 }
 
-fn Setter.unused_clue(edit self, lesson: Lesson) -> Clue? {
-  claim if result is some(clue) {
-    is_fair(clue)
-      and is_from_stock(clue)
-      and clue.text().size <= max_clue_size
-      and not is_dull(clue.wordplay)
+// Chooses a shape, and the position in `stock.words` of an answer for it.
+fn Setter.choose(edit self, lesson: Lesson, used: Set<Letters>) -> (Shape, Int)? {
+  claim if result is none { has_run_out(lesson, used) }
+  claim if result is some((shape, at)) { lesson.shapes().has(shape) and is_free(at, shape, used) }
+
+  shapes = shuffled(lesson.shapes(), edit @rng)
+  for tried, shape in shapes {
+    invariant every earlier in shapes[..tried] { is_used_up(earlier, used) }
+
+    if @choose_answer(shape, used) is some(at) { return (shape, at) }
   }
 
+  none
+}
+
+fn Setter.choose_answer(edit self, shape: Shape, used: Set<Letters>) -> Int? {
+  claim if result is some(at) { is_free(at, shape, used) } else { is_used_up(shape, used) }
+
+  positions = shuffled(List.filled_by(stock.words.size, i => i), edit @rng)
+  prove every at in 0..stock.words.size { positions.has(at) }
+  for tried, at in positions {
+    invariant every earlier in positions[..tried] { not is_free(earlier, shape, used) }
+
+    if used.has(stock.words[at].letters) or @dead_ends.get(shape)?.has(at) == true { continue }
+    if find_clue(at, shape, standby_seed) is not none { return at }
+    @dead_ends.get_or_insert(shape, Set()).add(at)
+  }
+
+  none
+}
+
+fn find_clue(at: Int, shape: Shape, seed: Int) -> Clue? {
+  claim if result is some(clue) {
+    clue.answer == stock.words[at].letters and is_from_stock(clue)
+  }
+
+  claim if result is some(clue) { is_fair(clue) }
+  claim if result is some(clue) { clue.text().size <= max_clue_size }
+  claim if result is some(clue) { not is_dull(clue.wordplay) }
   claim if result is some(clue) { grammar.has_one_reading(clue) }
+  claim if result is some(clue) { is_reading(clue.text(), own_reading(clue)) }
+  claim if result is some(clue) { grammar.prints_anagrams(clue.text(), clue.wordplay) }
   claim if result is some(clue) {
     clue.wordplay.all_layers().count(layer => layer.letters.size == 1) <= 1
   }
 
-  claim if result is some(clue) {
-    not (old @used_answers).has(clue.answer)
-      and @used_answers.has(clue.answer)
-      and @used_answers.has_all(old @used_answers)
-      and @used_answers.size == (old @used_answers).size + 1
-  }
-
-  for shape in shuffled(lesson.shapes(), edit @rng) {
-    for at in shuffled(List.filled_by(stock.words.size, i => i), edit @rng) {
-      answer = stock.words[at]
-      if @used_answers.has(answer.letters) { continue }
-      for clue in assemble(answer, shape, edit @rng) {
-        if clue.text().size > max_clue_size or is_dull(clue.wordplay) or not is_fair(clue) {
-          continue
-        }
-
-        @used_answers.add(answer.letters)
+  answer = stock.words[at]
+  var rng = random.new(seed)
+  for _ in 0..tries_per_answer {
+    wordplay = try search.find(shape, answer.letters, edit rng)
+    for clue in assemble(answer, wordplay, edit rng) {
+      if clue.text().size <= max_clue_size and not is_dull(clue.wordplay) and is_fair(clue) {
+        proof follows_from_stock(clue)
         return clue
       }
     }
@@ -102,12 +166,12 @@ fn Setter.unused_clue(edit self, lesson: Lesson) -> Clue? {
   none
 }
 
-// Makes one try at wordplay for this answer, and puts the definition at each end of it in turn.
-// Only one may be fair: "celebrity rodents turned" is, but "rodents turned celebrity" isn't.
-fn assemble(answer: Entry, shape: Shape, edit rng: Rng) -> List<Clue> {
+// Puts a definition at each end of the wordplay in turn. Only one may be fair: "celebrity rodents
+// turned" is, but "rodents turned celebrity" isn't.
+fn assemble(answer: Entry, wordplay: Piece, edit rng: Rng) -> List<Clue> {
+  proved require wordplay.letters == answer.letters and grammar.is_from_stock(wordplay)
   claim every clue in result { clue.answer == answer.letters and is_from_stock(clue) }
 
-  wordplay = search.find(shape, answer.letters, edit rng) else return []
   words = rng.choice(stock.cues(answer.letters)) else panic("every entry has a cue")
   sides: [Side; 2] = if rng.chance(0.5) { [:before, :after] } else { [:after, :before] }
   sides.filter_map(side => Clue.of(answer.letters, Definition { words, side }, wordplay))

@@ -25,7 +25,7 @@ test "a lesson starts over when every answer has been used" {
   used_answers = Set.of(stock.words.map(word => word.letters))
   var setter = Setter { rng: random.new(1), used_answers }
   clue = setter.next_clue(each(Lesson.all))
-  expect setter.used_answers.keys() == [clue.answer]
+  expect setter.reused_answers.values() == [Set.of([clue.answer])]
 }
 
 test "a lesson doesn't start over while a plain reversal is unused" (seed: Int) {
@@ -54,6 +54,13 @@ test "Trimming doesn't repeat itself because Wrapping has run out" {
   expect Set.of(earlier + setter.next_answers(:trimming, 50)).size == 100
 }
 
+test "a lesson that has started over goes through all of its answers again" {
+  var setter = Setter.new(1)
+  answers = setter.next_answers(:wrapping, 600)
+  count = Set.of(answers).size
+  expect count < 300 and answers.chunks(count).all(round => Set.of(round).size == round.size)
+}
+
 test "a lesson that has given a used answer never has a new one, however they're mixed" {
   set_time_limit(120s)
   favorite = each(Lesson.all)
@@ -74,7 +81,8 @@ test "every clue that can be assembled reads back to its own pieces" {
   var rng = random.new(1)
   for shape in each(Lesson.all).shapes() {
     for answer in stock.words {
-      for clue in assemble(answer, shape, edit rng) {
+      wordplay = search.find(shape, answer.letters, edit rng) else continue
+      for clue in assemble(answer, wordplay, edit rng) {
         expect reader.readings(clue.text(), answer.letters).has(own_reading(clue))
       }
     }

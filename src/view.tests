@@ -1,4 +1,4 @@
-// A Session runs the view with no terminal. Seed 1 starts with "Left tune den", for L + AIR.
+// A Session runs the view with no terminal. Seed 4392 starts with "Left tune den", for L + AIR.
 import ./lesson { Lesson }
 
 const ctrl_n = "\x0e"
@@ -8,7 +8,7 @@ const up = "\x1b[A"
 
 type Play { app: App, session: ui.Session }
 
-fn Play.new(seed: Int = 1, size: (Int, Int) = (80, 24)) -> Play {
+fn Play.new(seed: Int = 4392, size: (Int, Int) = (80, 24)) -> Play {
   Play { app: App.new(seed), session: ui.Session.new(size) }
 }
 
