@@ -79,6 +79,16 @@ pub fn App.submit(edit self) {
     and @attempt.outlined == was.outlined
     and @attempt.revealed == was.revealed
 
+  // What the tutor says is about this guess, and it only says yes to one that has just earned
+  // credit.
+  claim if guess.size > 0 {
+    match @feedback {
+      :credited(said) => said == guess and is_earned
+      :already_solved(said) | :not_a_piece(said) => said == guess and not is_earned
+      :new_clue | :hinted(_) => false
+    }
+  }
+
   // A piece that the learner got by reading the clue correctly is never turned down.
   claim every reading: Reading {
     if is_reading(clue.printed(was.clue.definition, was.clue.wordplay), reading)
@@ -171,7 +181,13 @@ spec fn App.attempt_at(self, lesson: Lesson) -> Attempt? {
   if lesson == @lesson { @attempt } else { @paused.get(lesson) }
 }
 
-pub fn App.next_clue(edit self) { @start(Attempt.new(@setter.next_clue(@lesson))) }
+pub fn App.next_clue(edit self) {
+  // Nothing of the new clue is on show, and the other lessons keep theirs.
+  claim @attempt.typed.is_empty() and @attempt.outlined.is_empty() and @attempt.revealed.is_empty()
+  claim @lesson == old @lesson and identical(@paused, old @paused)
+
+  @start(Attempt.new(@setter.next_clue(@lesson)))
+}
 
 fn App.start(edit self, take attempt: Attempt) {
   proved require has_one_reading(attempt.clue)
