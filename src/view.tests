@@ -90,6 +90,25 @@ test "a lesson is chosen by its number or by the arrows" {
     and play.app.attempt.clue.wordplay.recipe is :wrapped(_, _, _, _)
 }
 
+test "each lesson sets the wordplay that it's named for" (seed: Int, lesson: Lesson) {
+  var play = Play.new(seed)
+  for keys in ["{lesson.key}", "\r"] {
+    screen = play.press(keys + "?".repeat(12))
+
+    // Each layer of boxes has a row for its top edges, as do the cues and the working.
+    layers = screen.lines().count(line => line.contains("╭")) - 2
+    expect match lesson {
+      :joining => screen.contains(" join ") and layers == 1
+      :reversing => screen.contains(" reverse ")
+      :wrapping => screen.contains(" wrap ") and layers == 1
+      :trimming => screen.contains(" trim ")
+      :anagrams => screen.contains(" anagram ")
+      :two_deep => layers == 2
+      :three_deep => layers == 3
+    }
+  }
+}
+
 test "a seed gives a lesson the same clue, whether it's chosen by its number or by the arrows" {
   var by_number = Play.new(), by_arrows = Play.new()
   expect by_arrows.press("{down}{down}\r") == by_number.press("3")
