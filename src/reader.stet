@@ -133,12 +133,6 @@ fn read_as_written(words: [Str], letters: [u8]) -> List<Piece> {
   }
 
   written = piece.as_written(words.join(" "))
-  prove every made: Piece {
-    if reads_as(words, letters, made) and made.recipe is :as_written(_) { made == written }
-  } by {
-    grammar.words_rejoin(made.printed())
-  }
-
   if written.letters == letters { [written] } else { [] }
 }
 

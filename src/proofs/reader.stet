@@ -147,6 +147,8 @@ proof fn words_around(left: [u8], signal: Signal, right: [u8]) {
     == words_of(left) + signal_words(signal) + words_of(right)
 
   grammar.words_of_spaced(left, right)
+
+  // A signal that has words has a space at each end.
   grammar.words_of_spaced(left, signal.words)
   grammar.words_of_spaced(piece.spaced(left, signal.words), right)
 }
