@@ -1,5 +1,15 @@
 # Notes
 
+## Open questions
+- Should some words be barred as pieces? The stock is chosen by hand, but a piece that's made from
+  it can spell anything, so the learner may have to type RAPE for GRAPE, or ARSE for ARSENAL. The
+  setter could pass over clues by a list of such words.
+- Should the first screen's six examples be kept out of the lessons? Today CAR and PET can be set
+  for CARPET, though the menu spells that out.
+- Should a guess ignore all punctuation? Today "air," and "air." are misses when AIR is a piece.
+- Should a clue that only takes an ending off be passed over, as one that only adds one is? Today
+  "Almost roles role" can be set for PART.
+
 ## Rules that must always hold
 1. The wordplay makes exactly the letters of the answer.
 2. A correct piece earns me credit, whatever order I type the pieces in. Nothing else does, and
