@@ -35,8 +35,8 @@
   the same for every clue, so they don't count as giving a piece away.
 - A clue has at most 48 characters, and at most one piece of a single letter. No two of its pieces
   have the same letters, and its wordplay never just adds S, D, ED, R or ER to a stock word.
-- A lesson doesn't give an answer that has come up in any lesson until it has run out of unused ones.
-  Then it goes through its answers again, and the other lessons carry on as they were.
+- A lesson doesn't give an answer that has come up in any lesson until it has run out of unused
+  ones. Then it goes through its answers again, and the other lessons carry on as they were.
 - Each lesson keeps its clue while the learner tries another, but not a half-typed guess. Nothing is
   saved between runs.
 - A seed gives the same clues if they're asked for in the same order, from the same lessons. Moving
