@@ -195,3 +195,16 @@ test "an ending on a word is dull" {
   expect is_dull(hear_plus(each("S", "D", "ED", "R", "ER")))
   expect not is_dull(hear_plus("T")) and not is_dull(start_clue().wordplay)
 }
+
+test "a learner who skips ahead isn't made to type an offensive piece" {
+  (seed, lesson, skips, word) = each(
+    (21, Lesson.three_deep, 19, "RAPED"),
+    (10, Lesson.anagrams, 30, "RAPE"),
+    (18, Lesson.three_deep, 28, "ARSE"),
+  )
+
+  var app = App.new(seed)
+  app.choose_lesson(lesson)
+  for _ in 0..skips { app.next_clue() }
+  expect not app.attempt.clue.wordplay.layers().map(layer => layer.text()).has(word)
+}
