@@ -1,5 +1,6 @@
 // A whole clue: a plain definition at one end, and wordplay for the same word at the other.
 import ./piece { Letters, Piece, Side }
+import ./stock
 
 // `side` is where the definition stands, relative to the wordplay.
 pub data Definition { words: Text, side: Side }
@@ -14,6 +15,9 @@ pub type Clue {
 
   // What the learner types is never two pieces at once.
   claim has_distinct_letters(@wordplay.all_layers())
+
+  // The learner never has to type a barred word, at any layer.
+  claim every piece in @wordplay.all_layers() { not stock.is_barred(piece.letters) }
 
 spec fn has_distinct_letters(pieces: [Piece]) -> Bool {
   every i in 0..pieces.size {

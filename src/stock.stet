@@ -14,6 +14,9 @@ const words_file: [u8] = embed "stock/words.txt"
 // Words with no cues, which a clue only uses for their letters.
 const fodder_file: [u8] = embed "stock/fodder.txt"
 
+// Obscenities and slurs, one to a line, which no piece of a clue may spell.
+const barred_file: [u8] = embed "stock/barred.txt"
+
 pub const abbreviations: List<Entry> = parse(abbreviations_file)
 
 // These have four letters or more. Each can be an answer, which its cues define, or a piece.
@@ -28,6 +31,8 @@ const fodder_by_sorted_letters: Map<Letters, List<Letters>> = (
   words.map(word => word.letters) + fodder_file.words().map(word => copy word)
 ).group_by(word => word.sorted())
 
+const barred_words: Set<Letters> = Set.of(parse_barred(barred_file))
+
 // This runs at build time, so a bad line stops the build.
 fn parse(file: [u8]) -> List<Entry> {
   text = file.utf8() else panic("the stock isn't text")
@@ -36,6 +41,19 @@ fn parse(file: [u8]) -> List<Entry> {
     Entry { letters: letters.bytes, cues: cues.split(',').map(cue => copy cue.trim()) }
   })
 }
+
+// A line that no piece could match would bar nothing, so that stops the build too.
+fn parse_barred(file: [u8]) -> List<Letters> {
+  text = file.utf8() else panic("the barred words aren't text")
+  text.lines().filter(line => not line.is_blank()).map(line => {
+    word = line.trim().bytes.upper_ascii()
+    if not word.all(letter => letter is 'A'..='Z') { panic("a barred word has more than letters") }
+    word
+  })
+}
+
+// Only a whole word counts.
+pub fn is_barred(letters: [u8]) -> Bool { barred_words.has(letters) }
 
 // The words that can stand for these letters in a clue. Most letters have none.
 pub fn cues(letters: [u8]) -> [Text] { cues_by_letters.get(letters) else [] }

@@ -34,3 +34,19 @@ test "a signal has one meaning, and is never a cue" {
     }
   }
 }
+
+test "a barred word only counts as a whole" {
+  expect is_barred(each("RAPE", "RAPED", "RAPER", "RAPES", "RAPIST", "ARSE", "ARSES"))
+  expect not is_barred(each("GRAPE", "ARSENAL", "PARSNIP", "ARSEN", "RAP", ""))
+}
+
+test "every line of the list is barred, and the stock has none of them" {
+  expect barred_file.words().all(word => is_barred(word.upper_ascii()))
+  expect not entries.any(entry => is_barred(entry.letters))
+  expect not fodder_file.words().any(word => is_barred(word))
+}
+
+test "a barred word may be added in either case, with stray spaces or blank lines" {
+  expect parse_barred("DRAT\r\n\n  Bother \ndarn").map(word => word.utf8_lossy())
+    == ["DRAT", "BOTHER", "DARN"]
+}
