@@ -1,9 +1,7 @@
 # Notes
 
 ## Open questions
-- Should some words be barred as pieces? The stock is chosen by hand, but a piece that's made from
-  it can spell anything, so the learner may have to type RAPE for GRAPE, or ARSE for ARSENAL. The
-  setter could pass over clues by a list of such words.
+None.
 
 ## Rules that must always hold
 1. The wordplay makes exactly the letters of the answer.
@@ -18,6 +16,7 @@
    know the whole stock, take any word as it's written, try the definition at either end, and try a
    reversal, trim or anagram signal on the words at either side of it.
 7. Every lesson has well over a hundred answers, and repeats none while it has an unused one.
+8. No piece of a clue, at any layer, is a barred word, even after its lesson has started over.
 
 ## Other rules
 - Typing the answer earns its credit like any piece. The clue ends only when every piece is solved.
@@ -26,6 +25,8 @@
 - Case doesn't matter in a guess, and nor do spaces or ASCII punctuation, though the ? key asks for
   a hint. A digit or a character outside ASCII makes it a miss. A guess with nothing left only
   clears the line.
+- Only a whole piece is barred, so GRAPE is an answer and ARSEN a piece. A second reading makes a
+  clue unfair even if it goes through a barred word. A barred word that's typed is an ordinary miss.
 - The word that an anagram shuffles is a piece too. It's always in the clue, and never a synonym.
 - The definition is marked when the answer is found or outlined, and no earlier hint points to it.
 - The number of pieces is shown from the start. The crib sheet and the first screen's examples are

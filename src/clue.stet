@@ -27,11 +27,12 @@ spec fn has_distinct_letters(pieces: [Piece]) -> Bool {
   }
 }
 
-// Returns none if two of the pieces have the same letters.
+// Returns none if two of the pieces have the same letters, or if one is a barred word.
 pub fn Clue.of(answer: [u8], definition: Definition, take wordplay: Piece) -> Clue? {
   proved require wordplay.letters == answer
 
   layers = wordplay.layers()
+  if layers.any(layer => stock.is_barred(layer.letters)) { return none }
   for i, layer in layers {
     if layers[..i].any(earlier => earlier.letters == layer.letters) { return none }
   }

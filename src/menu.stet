@@ -54,7 +54,7 @@ fn worked_example() -> Attempt {
   inside = Signal { words: "inside", side: :before }
   start = piece.wrap(inside, piece.stands_for("street", "ST"), tar, 1)
   clue = Clue.of(start.letters, Definition { words: "begin", side: :before }, start)
-    else panic("its pieces all differ")
+    else panic("its pieces all differ, and none is barred")
 
   var attempt = Attempt.new(clue)
   for layer in clue.wordplay.layers() { _ = attempt.guess(layer.letters) }

@@ -208,3 +208,50 @@ test "a learner who skips ahead isn't made to type an offensive piece" {
   for _ in 0..skips { app.next_clue() }
   expect not app.attempt.clue.wordplay.layers().map(layer => layer.text()).has(word)
 }
+
+fn shuffle(signal: Signal, word: Str, letters: Str) -> Piece {
+  piece.anagram(signal, piece.as_written(word), letters) else panic("they're the same letters")
+}
+
+test "wordplay that goes through a barred word makes no clue" {
+  (road, ape) = (piece.stands_for("road", "RD"), piece.stands_for("primate", "APE"))
+  depar = piece.reverse(before("retreating"), piece.wrap(before("inside"), road, ape, 1))
+  depart = piece.join(after("and"), depar, piece.stands_for("ton", "T"))
+
+  good = piece.stands_for("good", "G")
+  grape = piece.join(after("with"), good, shuffle(before("wild"), "reap", "RAPE"))
+
+  sear = shuffle(before("mixed"), "sear", "ARSE")
+  arseal = piece.join(after(""), sear, piece.stands_for("aluminum", "AL"))
+  arsenal = piece.wrap(before("held by"), arseal, piece.stands_for("north", "N"), 4)
+
+  (wordplay, wording, words) = each(
+    (depart, "retreating primate inside road and ton", "leave"),
+    (grape, "good with wild reap", "fruit"),
+    (arsenal, "north held by mixed sear aluminum", "armory"),
+  )
+
+  expect wordplay.wording() == wording
+  definition = Definition { words, side: each(Side.all) }
+  expect Clue.of(wordplay.letters, definition, wordplay) is none
+}
+
+test "a piece may have a barred word inside it" {
+  ge = reversal(before("returning"), "for example", "EG")
+  grape = piece.wrap(before("in"), ge, piece.stands_for("knock", "RAP"), 1)
+  expect_fair(clue_for("fruit", grape), "Fruit knock in returning for example", "EG GE RAP GRAPE")
+
+  arsen = shuffle(before("scrambled"), "nears", "ARSEN")
+  clue = clue_for("armory", piece.join(after(""), arsen, piece.stands_for("aluminum", "AL")))
+  expect_fair(clue, "Armory scrambled nears aluminum", "NEARS ARSEN AL ARSENAL")
+}
+
+test "a second reading is unfair even if it goes through a barred word" {
+  // GRE around AP, or G and then RE around AP.
+  gre = piece.join(after(""), piece.stands_for("good", "G"), piece.stands_for("concerning", "RE"))
+  ap = reversal(after("turned"), "father", "PA")
+  clue = clue_for("fruit", piece.wrap(after("holding"), gre, ap, 2))
+  others = reader.readings(clue.text(), "GRAPE").filter(reading => reading != own_reading(clue))
+  expect others.size == 1 and others[0].wordplay.layers().any(layer => layer.text() == "RAPE")
+  expect not is_fair(clue)
+}

@@ -162,6 +162,10 @@ test "a sensible miss is told apart from a wild one, and earns nothing" {
   expect screen_after("{each("tune", "une")}\r").contains("Credit 0")
 }
 
+test "a barred word is an ordinary miss" {
+  expect screen_after("arse\r") == screen_after("song\r").replace("SONG", "ARSE")
+}
+
 test "a short window keeps the diagram, and drops the working" {
   var play = Play.new(size: (80, 14))
   screen = play.press("\rlair\rair\r")
