@@ -89,6 +89,10 @@ pub fn App.submit(edit self) {
     }
   }
 
+  // The line is cleared, and a guess with nothing left doesn't change what the tutor says.
+  claim @draft.is_empty()
+  claim if guess.size == 0 { identical(@feedback, old @feedback) }
+
   // A piece that the learner got by reading the clue correctly is never turned down.
   claim every reading: Reading {
     if is_reading(clue.printed(was.clue.definition, was.clue.wordplay), reading)
@@ -115,11 +119,14 @@ pub fn App.submit(edit self) {
   if @feedback is :credited(_) { @count_if_finished() }
 }
 
-// Solvers write their working as in "s(tar)t" or "car + pet".
-const separators = ascii_set(" ()+-")
+// Solvers write their working as in "s(tar)t", "[f]lair" or "car + pet", so a guess ignores spaces
+// and all ASCII punctuation.
+const separators = ascii_set_where(byte => byte is ' '..='/' | ':'..='@' | '['..='`' | '{'..='~')
 
 spec fn spelled_by(draft: [u8]) -> [u8] {
-  draft.map(byte => byte.upper_ascii()).filter(byte => byte is not (' ' | '(' | ')' | '+' | '-'))
+  draft
+    .map(byte => byte.upper_ascii())
+    .filter(byte => byte is 'A'..='Z' | '0'..='9' or byte is not ' '..='~')
 }
 
 // Any piece can be typed, in either case.
@@ -128,7 +135,8 @@ pub proof fn piece_can_be_typed(draft: [u8], letters: [u8]) {
   claim spelled_by(draft) == letters
 }
 
-fn letters_in(draft: Str) -> Letters {
+// What's left of a guess, once its case, spaces and punctuation are ignored.
+pub fn letters_in(draft: Str) -> Letters {
   claim result == spelled_by(draft)
 
   draft.upper_ascii().bytes.filter(byte => not separators.has(byte))

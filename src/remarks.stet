@@ -42,7 +42,7 @@ fn about_miss(letters: [u8], clue: Clue) -> List<Run> {
   guess = letters.utf8_lossy()
   if stock.cues(letters).first_where(cue => has_phrase(clue, cue)) is some(cue) {
     remark(:yellow, "Good thought.", "“{cue}” can be {guess}, but it isn't here.")
-  } else if has_phrase(clue, guess) {
+  } else if clue.text().words().any(word => app.letters_in(word) == letters) {
     remark(
       :yellow,
       "That's a word of the clue.",

@@ -1,3 +1,4 @@
+import ./clue { Definition }
 import ./samples { start_after }
 
 fn said(feedback: Feedback, moves: Str) -> Text {
@@ -12,4 +13,11 @@ test "another meaning of a cue is a good thought" {
 test "a finished clue is summed up with its definition" {
   expect said(:new_clue, "START TAR ? ? RAT")
     == "Explained! “Begin” defines START. You found 3 of the 4 pieces yourself."
+}
+
+test "a word of the clue is recognized without its punctuation" {
+  (cue, letters, guess) = each(("Noah's boat", "ARK", "noah's"), ("stand-in", "SUB", "stand-in"))
+  definition = Definition { words: "unused", side: :before }
+  clue = Clue.of(letters, definition, piece.stands_for(cue, letters)) else panic("it has one piece")
+  expect about_miss(app.letters_in(guess), clue)[0].text == "That's a word of the clue."
 }

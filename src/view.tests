@@ -34,6 +34,35 @@ test "a piece is credited however it's capitalized or spaced" {
   expect screen.contains("╰ AIR ─╯") and screen.contains("Credit 1")
 }
 
+test "a piece is credited once, however it's punctuated" {
+  var play = Play.new()
+  expect play.press("\rair,\r").contains("Yes! AIR is one") and play.app.credit == 1
+  expect play.press("air.\r").contains("Already solved. AIR is") and play.app.credit == 1
+  expect play.press("\"l\"\r").contains("Yes! L is one") and play.app.credit == 2
+  expect play.press("[l]air!\r").contains("Explained!") and play.app.credit == 3
+}
+
+test "every punctuation mark is ignored, wherever it's typed" {
+  mark = each("!\"#$%&'()*+,-./:;<=>@[\\]^_`\{|}~".char_list())
+  expect screen_after("{mark}a{mark}ir{mark}\r") == screen_after("air\r")
+}
+
+test "a question mark that's pasted is ignored too" {
+  expect screen_after("\x1b[200~air?\x1b[201~\r") == screen_after("air\r")
+}
+
+test "a digit or a character outside ASCII makes a guess a miss" {
+  screen = screen_after("{each("air1", "0air", "ai9r", "aír", "airé", "“air”", "air…")}\r")
+  expect screen.contains("isn't a piece") and screen.contains("0 of 3 pieces")
+  expect screen.contains("Credit 0")
+}
+
+test "a guess that's all punctuation only clears the line" {
+  earlier = each("", "air\r", "arse\r", "?")
+  expect screen_after("{earlier}...") != screen_after(earlier)
+  expect screen_after("{earlier}...\r") == screen_after(earlier)
+}
+
 test "a wrong, empty or repeated guess costs nothing" {
   expect screen_after("air\rsong\r").contains("SONG isn't a piece")
   expect screen_after("air\rair\r").contains("Already solved.")
