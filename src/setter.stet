@@ -206,11 +206,14 @@ fn gives_piece_away(clue: Clue) -> Bool {
 
 const word_endings = ["S", "D", "ED", "R", "ER"]
 
-// Whether this spells its answer out letter by letter, or only puts an ending on a word, as HEAR
-// and D do.
+// Whether this spells its answer out letter by letter, only puts an ending on a word, as HEAR and D
+// do, or only takes one off, as in PARTS to PART.
 fn is_dull(wordplay: Piece) -> Bool {
   wordplay.layers().count(layer => layer.letters.size == 1) > 1
     or (wordplay.recipe is :joined(_, first, second)
       and first.recipe is :stands_for(_)
       and word_endings.has(second.text()))
+    or (wordplay.recipe is :changed(:curtail, _, source)
+      and source.recipe is :stands_for(_)
+      and source.letters.last() is some('S' | 'D' | 'R'))
 }

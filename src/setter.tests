@@ -209,6 +209,44 @@ test "a learner who skips ahead isn't made to type an offensive piece" {
   expect not app.attempt.clue.wordplay.layers().map(layer => layer.text()).has(word)
 }
 
+fn trim(signal: Signal, cue: Str, letters: Str) -> Piece {
+  piece.curtail(signal, piece.stands_for(cue, letters))
+}
+
+test "only taking a last S, D or R off a word is dull" {
+  expect is_dull(trim(before("almost"), "roles", "PARTS"))
+  expect is_dull(trim(before("endless"), "dwelt", "LIVED"))
+  expect is_dull(trim(after("unfinished"), "afterward", "LATER"))
+  expect is_dull(trim(before("almost"), "whiskers", "BEARD"))
+}
+
+test "another letter may be dropped, and so may an ending in a larger clue" {
+  plane = trim(before("most of"), "Mars perhaps", "PLANET")
+  expect_fair(clue_for("aircraft", plane), "Aircraft most of Mars perhaps", "PLANET PLANE")
+
+  roles = trim(after("cut short"), "roles", "PARTS")
+  clue = clue_for("celebration", piece.join(after("before"), roles, piece.stands_for("year", "Y")))
+  expect_fair(clue, "Celebration roles cut short before year", "PARTS PART Y PARTY")
+
+  expect not is_dull(piece.behead(before("headless"), piece.stands_for("lance", "SPEAR")))
+}
+
+test "Trimming never just takes an ending off, even after it has started over" {
+  set_time_limit(120s)
+  clues = first_clues(11, :trimming, 1000)
+  expect Set.of(clues.map(clue => clue.answer)).size < clues.size
+
+  ways = clues.map(clue => clue.wordplay.layers().map(layer => layer.text()))
+  for way in ways {
+    if way is [word, answer] {
+      expect ["S", "D", "R"].all(ending => word != answer + ending)
+    }
+  }
+
+  // An answer isn't lost if another word can be trimmed to it.
+  expect ways.any(way => way.join(" ") == "PARTY PART")
+}
+
 fn shuffle(signal: Signal, word: Str, letters: Str) -> Piece {
   piece.anagram(signal, piece.as_written(word), letters) else panic("they're the same letters")
 }
