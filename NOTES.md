@@ -1,12 +1,17 @@
 # Notes
 
 ## Open questions
-None.
+- A lesson that has started over can set a clue with the same words as an earlier one. Is that the
+  same clue? For now it's a new one, as it was before: its pieces earn credit, and it can have a
+  place of its own in Second look.
+- Is Second look a lesson, for "my last lesson highlighted"? For now it isn't, so a run starts on
+  the last of the seven that was opened.
 
 ## Rules that must always hold
 1. The wordplay makes exactly the letters of the answer.
 2. A correct piece earns me credit, whatever order I type the pieces in, and whatever ASCII
-   punctuation I type with it. Nothing else does, and nothing I type takes credit away.
+   punctuation I type with it, unless it earned its credit on an earlier look at the clue. Nothing
+   else does, and nothing I type takes credit away.
 3. A hint only shows me a step whose smaller pieces are already solved, and there's always a hint
    until I've finished.
 4. The screen doesn't give away a piece that I haven't solved.
@@ -17,6 +22,11 @@ None.
    reversal, trim or anagram signal on the words at either side of it.
 7. Every lesson has well over a hundred answers, and repeats none while it has an unused one.
 8. No piece of a clue, at any layer, is a barred word, even after its lesson has started over.
+9. Stopping and starting again changes nothing: I have the same credit, clues and line, and rule 7
+   holds across runs. Killing the tutor loses at most the move in hand.
+10. However often Second look brings a clue back, each of its pieces earns one credit at most.
+11. Every rule about clues and hints also holds for a clue that was saved or brought back.
+12. A file that can't be read, isn't whole progress or is in use by another tutor is left untouched.
 
 ## Other rules
 - Typing the answer earns its credit like any piece. The clue ends only when every piece is solved.
@@ -37,9 +47,20 @@ None.
   BEAR. Such a trim may be one step of a larger clue.
 - A lesson doesn't give an answer that has come up in any lesson until it has run out of unused
   ones. Then it goes through its answers again, and the other lessons carry on as they were.
-- Each lesson keeps its clue while the learner tries another, but not a half-typed guess. Nothing is
-  saved between runs.
-- A seed gives the same clues if they're asked for in the same order, from the same lessons. Moving
-  the menu's highlight changes nothing.
+- Each lesson keeps its clue while the learner tries another, but not a half-typed guess. So does
+  Second look, until its clue is finished. Nor is the tutor's last remark kept between runs.
+- A seed gives the same clues if they're asked for in the same order, from the same lessons and the
+  same saved progress. Moving the menu's highlight changes nothing.
+- While Second look is highlighted and no clue is due, the menu says why. Ctrl-N leaves a finished
+  clue there, as Enter does. A piece that earned its credit on an earlier look is marked +0.
+- A saved clue is dropped if its answer, a cue, a signal or an anagram's word has left the stock, if
+  a piece is now barred, or if it's no longer fair. Its answer still counts as used, and its lesson
+  sets another. A lesson that had started over goes back to unused answers if the stock gains some.
+- A missing progress file is made at the start, and made again at the next move if it's removed. A
+  failed save is tried again at the next move, and on quitting.
+- A HOME that names a missing folder counts as no home folder. A progress file that can be read but
+  not written is used. In both cases play goes on, with "Not saved".
+- If other progress takes the file's place during play, it isn't overwritten, and the tutor says
+  "Not saved".
 - A small window drops the list of pieces if that makes room for the diagram, and otherwise drops
   the diagram. The clue's own words get their room before either.
