@@ -10,6 +10,7 @@ import ./setter { Setter }
 pub type Feedback =
   | new_clue
   | credited(Letters)
+  | found_again(Letters)  // It earned its credit on an earlier look.
   | already_solved(Letters)
   | not_a_piece(Letters)
   | hinted(Hint)
@@ -44,7 +45,8 @@ pub type App {
 pub spec fn is_true_of(feedback: Feedback, attempt: Attempt) -> Bool {
   match feedback {
     :new_clue => true
-    :credited(letters) => attempt.typed.has(letters)
+    :credited(letters) => attempt.typed.has(letters) and not attempt.earned_earlier.has(letters)
+    :found_again(letters) => attempt.typed.has(letters) and attempt.earned_earlier.has(letters)
     :already_solved(letters) => attempt.typed.has(letters) or attempt.revealed.has(letters)
     :not_a_piece(letters) => not attempt.has_piece(letters)
     :hinted(hint) => attempt.clue.wordplay.all_layers().has(hint.piece)
@@ -63,28 +65,32 @@ pub fn App.new(seed: i128) -> App {
 pub fn App.submit(edit self) {
   claim @credit - old @credit == @attempt.credit() - (old @attempt).credit()
 
-  // It earns one credit just if it spells an unsolved piece, and solves that piece alone.
+  // If it spells an unsolved piece, it solves that piece alone. It earns one credit just if it
+  // does, and the piece has earned none on an earlier look.
   spec was = old @attempt
   spec guess = spelled_by(old @draft)
-  spec is_earned = guess.size > 0
+  spec is_found = guess.size > 0
     and was.has_piece(guess)
     and not was.typed.has(guess)
     and not was.revealed.has(guess)
+  spec is_earned = is_found and not was.earned_earlier.has(guess)
   claim @credit == old @credit + if is_earned { 1 } else { 0 }
   claim every other: Letters {
-    @attempt.typed.has(other) == (was.typed.has(other) or (other == guess and is_earned))
+    @attempt.typed.has(other) == (was.typed.has(other) or (other == guess and is_found))
   }
 
   claim @attempt.clue == was.clue
     and @attempt.outlined == was.outlined
     and @attempt.revealed == was.revealed
+    and @attempt.earned_earlier == was.earned_earlier
 
   // What the tutor says is about this guess, and it only says yes to one that has just earned
   // credit.
   claim if guess.size > 0 {
     match @feedback {
       :credited(said) => said == guess and is_earned
-      :already_solved(said) | :not_a_piece(said) => said == guess and not is_earned
+      :found_again(said) => said == guess and is_found and not is_earned
+      :already_solved(said) | :not_a_piece(said) => said == guess and not is_found
       :new_clue | :hinted(_) => false
     }
   }
@@ -112,11 +118,12 @@ pub fn App.submit(edit self) {
       @credit += 1
       :credited(letters)
     }
+    :found_again => :found_again(letters)
     :already_solved => :already_solved(letters)
     :not_a_piece => :not_a_piece(letters)
   }
 
-  if @feedback is :credited(_) { @count_if_finished() }
+  if @feedback is :credited(_) | :found_again(_) { @count_if_finished() }
 }
 
 // Solvers write their working as in "s(tar)t", "[f]lair" or "car + pet", so a guess ignores spaces
@@ -158,6 +165,7 @@ pub fn App.ask_for_hint(edit self) {
   }
 
   claim @attempt.clue == was.clue and @attempt.typed == was.typed and @draft == old @draft
+  claim @attempt.earned_earlier == was.earned_earlier
 
   hint = @attempt.hint() else return
   @feedback = :hinted(hint)
@@ -191,7 +199,7 @@ spec fn App.attempt_at(self, lesson: Lesson) -> Attempt? {
 
 pub fn App.next_clue(edit self) {
   // Nothing of the new clue is on show, and the other lessons keep theirs.
-  claim @attempt.typed.is_empty() and @attempt.outlined.is_empty() and @attempt.revealed.is_empty()
+  claim @attempt.is_blank() and @attempt.earned_earlier.is_empty()
   claim @lesson == old @lesson and identical(@paused, old @paused)
 
   @start(Attempt.new(@setter.next_clue(@lesson)))

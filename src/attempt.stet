@@ -4,11 +4,13 @@ import ./piece { Letters, Piece }
 
 pub type Attempt {
   pub readonly clue: Clue,
-  // The pieces that the learner found. Each earns one credit.
+  // The pieces that the learner found. Each earns one credit, unless it did on an earlier look.
   pub readonly typed: Set<Letters> = Set(),
   // The pieces whose words and device a hint has shown, and those whose letters one has too.
   pub readonly outlined: Set<Letters> = Set(),
   pub readonly revealed: Set<Letters> = Set(),
+  // The pieces that earned their credit on earlier looks at this clue.
+  pub readonly earned_earlier: Set<Letters> = Set(),
 }
   // No hint has shown a step before its smaller pieces were solved.
   claim every piece in @clue.wordplay.all_layers() {
@@ -19,12 +21,30 @@ pub type Attempt {
     }
   }
 
-pub type Verdict = credited(Piece) | already_solved | not_a_piece
+pub type Verdict = credited(Piece) | found_again | already_solved | not_a_piece
 
 // The first hint on a piece outlines it, and the second reveals its letters.
 pub data Hint { piece: Piece, is_revealed: Bool }
 
 pub fn Attempt.new(take clue: Clue) -> Attempt { Attempt { clue } }
+
+// The same clue with nothing on show, for another look.
+pub fn Attempt.again(self) -> Attempt {
+  claim result.clue == @clue and result.is_blank()
+
+  // It remembers every piece that has earned credit, however many looks ago, and no other.
+  claim every letters: Letters { result.has_earned(letters) == @has_earned(letters) }
+
+  Attempt { clue: @clue, earned_earlier: @earned_earlier.union(@typed) }
+}
+
+pub spec fn Attempt.is_blank(self) -> Bool {
+  @typed.is_empty() and @outlined.is_empty() and @revealed.is_empty()
+}
+
+pub spec fn Attempt.has_earned(self, letters: Letters) -> Bool {
+  @typed.has(letters) or @earned_earlier.has(letters)
+}
 
 pub fn Attempt.is_solved(self, piece: Piece) -> Bool {
   @typed.has(piece.letters) or @revealed.has(piece.letters)
@@ -43,7 +63,8 @@ pub spec fn Attempt.is_all_solved(self) -> Bool {
   }
 }
 
-pub fn Attempt.credit(self) -> Size { @typed.size }
+// What this look at the clue has earned.
+pub fn Attempt.credit(self) -> Size { @typed.count(letters => not @earned_earlier.has(letters)) }
 
 pub spec fn Attempt.has_piece(self, letters: [u8]) -> Bool {
   any piece in @clue.wordplay.all_layers() { piece.letters == letters }
@@ -51,13 +72,15 @@ pub spec fn Attempt.has_piece(self, letters: [u8]) -> Bool {
 
 pub fn Attempt.guess(edit self, letters: Letters) -> Verdict {
   // A correct piece earns credit the first time, whatever else is solved, and nothing else does.
-  spec is_earned = (old self).has_piece(letters)
+  spec is_found = (old self).has_piece(letters)
     and not (old @typed).has(letters)
     and not (old @revealed).has(letters)
+  spec is_earned = is_found and not (old @earned_earlier).has(letters)
   claim (result is :credited(_)) == is_earned
+  claim (result is :found_again) == (is_found and not is_earned)
   claim @credit() == (old self).credit() + if is_earned { 1 } else { 0 }
   claim every other: Letters {
-    @typed.has(other) == ((old @typed).has(other) or (other == letters and is_earned))
+    @typed.has(other) == ((old @typed).has(other) or (other == letters and is_found))
   }
 
   claim identical(self, Attempt { ..old self, typed: @typed })
@@ -67,7 +90,7 @@ pub fn Attempt.guess(edit self, letters: Letters) -> Verdict {
   if @is_solved(piece) { return :already_solved }
 
   @typed.add(letters)
-  :credited(piece)
+  if @earned_earlier.has(letters) { :found_again } else { :credited(piece) }
 }
 
 // Swapping two guesses changes nothing, so any order of the same guesses ends the same way.

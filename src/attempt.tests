@@ -1,4 +1,4 @@
-import ./samples { start_clue }
+import ./samples { start_after, start_clue }
 
 const pieces = ["ST", "RAT", "TAR", "START"]
 
@@ -52,4 +52,17 @@ test "a piece that's only outlined still earns credit" {
   _ = attempt.hint()
   expect attempt.try_word("ST") is :credited(_)
   expect attempt.all_hints() == "rat RAT tar TAR start START"
+}
+
+test "another look starts with nothing on show" {
+  var attempt = start_after("TAR ? ? ? /")
+  expect attempt.credit() == 0 and attempt.all_hints() == "st ST rat RAT tar TAR start START"
+}
+
+test "a piece earns credit on just one look, however long ago" {
+  var attempt = start_after(each("TAR ? ? /", "TAR ? ? / /", "TAR / ? ? ? ? ? ? /", "TAR / TAR /"))
+  expect attempt.try_word("TAR") is :found_again and attempt.credit() == 0
+  expect attempt.try_word("TAR") is :already_solved
+  expect attempt.try_word("ST") is :credited(_) and attempt.credit() == 1
+  expect attempt.all_hints() == "rat RAT start START"
 }

@@ -68,10 +68,12 @@ fn working_row(attempt: Attempt, piece: Piece) {
   ui.row(() => {
     ui.styled_text(working.spelling(attempt, piece), wraps: false, width: :fixed(letters_width))
     ui.styled_text(working.explanation(attempt, piece), wraps: false, width: :fill)
-    if attempt.typed.has(piece.letters) {
-      ui.label(" +1", style: Style { color: :green })
-    } else {
+    if not attempt.typed.has(piece.letters) {
       ui.label(" hint", style: dim)
+    } else if attempt.earned_earlier.has(piece.letters) {
+      ui.label(" +0", style: dim)
+    } else {
+      ui.label(" +1", style: Style { color: :green })
     }
   })
 }

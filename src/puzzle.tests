@@ -83,3 +83,9 @@ test "the whole clue is shown wherever it would fit by itself" {
     for rows in needed..=17 { expect has_start_clue(drawn(attempt, (columns, rows))) }
   }
 }
+
+test "the working only marks a piece +1 on the look that earned it" {
+  screen = drawn(start_after("RAT ST / RAT TAR"))
+  expect screen.lines().any(line => line.contains("│ RAT ") and line.contains(" +0 "))
+  expect screen.count(" +0 ") == 1 and screen.count(" +1 ") == 1
+}

@@ -11,7 +11,10 @@ pub fn about(feedback: Feedback, attempt: Attempt) -> List<Run> {
   proved require app.is_true_of(feedback, attempt)
   claim before Piece.text(named) { attempt.is_solved(named) }
 
-  if attempt.is_finished() { return summing_up(attempt) }
+  if attempt.is_finished() {
+    :found_again(letters) = feedback else return summing_up(attempt)
+    return summing_up(attempt) + [Run { text: " {why_no_credit(letters)}" }]
+  }
 
   match feedback {
     :new_clue => remark(
@@ -22,6 +25,7 @@ pub fn about(feedback: Feedback, attempt: Attempt) -> List<Run> {
     :credited(letters) if letters == attempt.clue.answer =>
       remark(:green, "That's the answer!", "Now explain it, by finding the pieces that build it.")
     :credited(letters) => remark(:green, "Yes!", "{letters.utf8_lossy()} is one of the pieces.")
+    :found_again(letters) => remark(:green, "Found again!", why_no_credit(letters))
     :already_solved(letters) =>
       remark(:usual, "Already solved.", "{letters.utf8_lossy()} is in the diagram.")
     :not_a_piece(letters) => about_miss(letters, attempt.clue)
@@ -30,11 +34,15 @@ pub fn about(feedback: Feedback, attempt: Attempt) -> List<Run> {
 }
 
 fn summing_up(attempt: Attempt) -> List<Run> {
-  (found, pieces) = (attempt.credit(), attempt.clue.wordplay.layers().size)
+  (found, pieces) = (attempt.typed.size, attempt.clue.wordplay.layers().size)
   share = if found == pieces { "all {pieces}" } else { "{found} of the {pieces}" }
   definition =
     "“{capitalized(attempt.clue.definition.words)}” defines {attempt.clue.wordplay.text()}."
   remark(:green, "Explained!", "{definition} You found {share} pieces yourself.")
+}
+
+fn why_no_credit(letters: [u8]) -> Text {
+  "{letters.utf8_lossy()} earned its credit on an earlier look."
 }
 
 // A wrong guess is often a sensible one, and a beginner should hear that.

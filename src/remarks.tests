@@ -21,3 +21,11 @@ test "a word of the clue is recognized without its punctuation" {
   clue = Clue.of(letters, definition, piece.stands_for(cue, letters)) else panic("it has one piece")
   expect about_miss(app.letters_in(guess), clue)[0].text == "That's a word of the clue."
 }
+
+test "the tutor says why a piece that's found again earns nothing, even if it's the last" {
+  again = Feedback.found_again(copy "RAT".bytes)
+  expect said(again, "RAT / RAT") == "Found again! RAT earned its credit on an earlier look."
+  expect said(again, "RAT / ST TAR START RAT")
+    == "Explained! “Begin” defines START. You found all 4 pieces yourself."
+      + " RAT earned its credit on an earlier look."
+}

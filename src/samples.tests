@@ -17,11 +17,15 @@ pub fn start_clue() -> Clue {
     else panic("its pieces all differ")
 }
 
-// The clue for START, after these guesses. A ? asks for a hint.
+// The clue for START, after these guesses. A ? asks for a hint, and a / begins another look.
 pub fn start_after(moves: Str) -> Attempt {
   var attempt = Attempt.new(start_clue())
   for word in moves.words() {
-    if word == "?" { _ = attempt.hint() } else { _ = attempt.guess(copy word.bytes) }
+    match word {
+      "?" => _ = attempt.hint()
+      "/" => attempt = attempt.again()
+      else => _ = attempt.guess(copy word.bytes)
+    }
   }
 
   attempt
