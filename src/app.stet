@@ -4,6 +4,7 @@ import ./clue
 import ./grammar { Reading, has_one_reading, is_capitals, is_reading }
 import ./lesson { Lesson }
 import ./piece { Letters }
+import ./second_look { Line }
 import ./setter { Setter }
 
 // What the tutor has to say about the learner's last move.
@@ -17,17 +18,21 @@ pub type Feedback =
 
 pub type Screen = lessons | puzzle | crib
 
+// A line of the menu.
+pub type Choice = lesson(Lesson) | second_look
+
 pub type App {
   setter: Setter,
   pub screen: Screen = :lessons,
   // Where the menu's highlight is. That lesson isn't opened until the learner starts it.
-  pub highlighted: Lesson = :joining,
+  pub highlighted: Choice = :lesson(:joining),
   pub readonly lesson: Lesson,
   pub readonly attempt: Attempt,
   // The clue that each of the other lessons was left on.
   paused: Map<Lesson, Attempt> = Map(),
   // The number of clues that have been explained in each lesson.
   explained: Map<Lesson, Int> = Map(),
+  pub readonly line: Line = Line.new(),
   pub readonly feedback: Feedback = :new_clue,
   // The number of pieces that the learner has found, in all of their clues.
   pub readonly credit: Int = 0,
@@ -173,7 +178,10 @@ pub fn App.ask_for_hint(edit self) {
 }
 
 fn App.count_if_finished(edit self) {
-  if @attempt.is_finished() { @explained.increment(@lesson) }
+  if not @attempt.is_finished() { return }
+  @explained.increment(@lesson)
+  @line.count_finished_clue()
+  if not @attempt.revealed.is_empty() { @line.join(@attempt) }
 }
 
 pub fn App.explained_count(self, lesson: Lesson) -> Int { @explained.get(lesson) else 0 }
@@ -202,6 +210,15 @@ pub fn App.next_clue(edit self) {
   claim @attempt.is_blank() and @attempt.earned_earlier.is_empty()
   claim @lesson == old @lesson and identical(@paused, old @paused)
 
+  // A clue that's skipped after any hint joins the line, which is otherwise left as it was.
+  spec was = old @attempt
+  claim if not was.is_all_solved() and not was.outlined.is_empty() {
+    second_look.has_joined(old @line.clues, was, @line.clues)
+  } else {
+    identical(@line, old @line)
+  }
+
+  if not @attempt.is_finished() and not @attempt.outlined.is_empty() { @line.join(@attempt) }
   @start(Attempt.new(@setter.next_clue(@lesson)))
 }
 

@@ -30,12 +30,16 @@ pub fn Attempt.new(take clue: Clue) -> Attempt { Attempt { clue } }
 
 // The same clue with nothing on show, for another look.
 pub fn Attempt.again(self) -> Attempt {
-  claim result.clue == @clue and result.is_blank()
-
-  // It remembers every piece that has earned credit, however many looks ago, and no other.
-  claim every letters: Letters { result.has_earned(letters) == @has_earned(letters) }
+  claim result.is_another_look_at(self)
 
   Attempt { clue: @clue, earned_earlier: @earned_earlier.union(@typed) }
+}
+
+// It remembers every piece that has earned credit, however many looks ago, and no other.
+pub spec fn Attempt.is_another_look_at(self, earlier: Attempt) -> Bool {
+  @clue == earlier.clue
+    and @is_blank()
+    and every letters: Letters { @has_earned(letters) == earlier.has_earned(letters) }
 }
 
 pub spec fn Attempt.is_blank(self) -> Bool {

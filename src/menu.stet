@@ -1,7 +1,7 @@
 // The first screen: a worked example, and the list of lessons.
 import extra/term_ui as ui
 import extra/tui { Style }
-import ./app { App }
+import ./app { App, Choice }
 import ./attempt { Attempt }
 import ./bars { header, key_bar }
 import ./clue { Clue, Definition }
@@ -11,6 +11,12 @@ import ./piece { Signal }
 
 const introduction = "A cryptic clue says the same word twice. One end defines it, and the rest tells you how to build it from smaller pieces. You type the pieces."
 
+const choices: List<Choice> = Lesson.all.map(it => Choice.lesson(it)) + [Choice.second_look]
+
+const second_look_key: Char = '8'
+
+const notice = Style { color: :yellow }
+
 pub fn show(edit app: App) {
   header(app, "")
   ui.text(introduction)
@@ -18,35 +24,59 @@ pub fn show(edit app: App) {
     diagram.put_centered(edit frame, picture)
   })
 
-  lessons = Lesson.all
-  height = ui.Length.fixed(lessons.size)
-  chosen = ui.list("lessons", lessons.size, Int(app.highlighted), height: height, at => {
-    lesson_row(lessons[at], app.explained_count(lessons[at]))
+  height = ui.Length.fixed(choices.size)
+  highlighted = choices.find(app.highlighted) else panic("every choice is in the menu")
+  chosen = ui.list("lessons", choices.size, highlighted, height: height, at => match choices[at] {
+    :lesson(lesson) => lesson_row(lesson, app.explained_count(lesson))
+    :second_look => second_look_row(app)
   })
 
-  app.highlighted = lessons[chosen]
+  app.highlighted = choices[chosen]
+  ui.label(if app.highlighted is :second_look { why_none_is_due(app) } else { "" }, style: notice)
 
   key_bar([("↑↓", "choose"), ("Enter", "start"), ("q", "quit")])
-  if ui.is_pressed(:enter) { open(edit app, lessons[chosen]) }
-  for lesson in lessons {
-    if ui.is_pressed(:char(lesson.key)) { open(edit app, lesson) }
+  if ui.is_pressed(:enter) { open(edit app, choices[chosen]) }
+  for lesson in Lesson.all {
+    if ui.is_pressed(:char(lesson.key)) { open(edit app, :lesson(lesson)) }
   }
 
+  if ui.is_pressed(:char(second_look_key)) { open(edit app, :second_look) }
   if ui.is_pressed(:char('q')) or ui.is_pressed(:escape) { ui.quit() }
 }
 
-fn open(edit app: App, lesson: Lesson) {
+fn open(edit app: App, choice: Choice) {
+  app.highlighted = choice
+  :lesson(lesson) = choice else return
   app.choose_lesson(lesson)
-  app.highlighted = lesson
   app.screen = :puzzle
 }
 
 fn lesson_row(lesson: Lesson, explained: Int) {
   ui.row(() => {
-    ui.label(" {lesson.key} {lesson.title}", style: Style { bold: true }, width: :fixed(17))
+    title_label(lesson.key, lesson.title)
     ui.label(lesson.summary, width: :fill)
     if explained > 0 { ui.label(" ✓ {explained} ", style: Style { color: :green }) }
   })
+}
+
+fn second_look_row(app: App) {
+  ui.row(() => {
+    title_label(second_look_key, "Second look")
+    counts = "{app.line.clues.size} waiting, {app.line.due_count()} due"
+    ui.label("{counts}. A clue that beats you comes back.", width: :fill)
+  })
+}
+
+fn title_label(key: Char, title: Str) {
+  ui.label(" {key} {title}", style: Style { bold: true }, width: :fixed(17))
+}
+
+fn why_none_is_due(app: App) -> Text {
+  match app.line.shortest_wait() {
+    none => " No clue is waiting."
+    some(0) => ""
+    some(wait) => " No clue is due yet. Finish {wait.with_noun("more clue", "more clues")} first."
+  }
 }
 
 fn worked_example() -> Attempt {

@@ -307,3 +307,53 @@ test "keys agree with a plain score sheet, across clues and lessons" (seed: Int,
     sheets[lesson] = sheet
   }
 }
+
+// Goes to the menu from a clue, and types these keys.
+fn Play.at_menu(edit self, keys: Str = "") -> Text {
+  if @app.screen is not :lessons { _ = @press(escape) }
+  @press(keys)
+}
+
+const boat = "b\roat\rboat\r"
+const crate = "c\rrate\rcrate\r"
+const tablet = "tab\rlet\rtablet\r"
+
+test "Second look is the menu's last line, and says when no clue is waiting" {
+  var play = Play.new()
+  expect play.press("").contains(" 8 Second look   0 waiting, 0 due.")
+  screen = play.press(each("8", down.repeat(9) + "\r"))
+  expect screen.contains("No clue is waiting.") and play.app.screen is :lessons
+  expect screen.contains("│ rodent │ turned │ inside │ street │") and not screen.contains("…")
+}
+
+test "a clue that's finished with a piece revealed is due after three others" {
+  var play = Play.new()
+  expect play.press("1air\r??lair\r").contains("Credit 2")
+  expect play.at_menu().contains("1 waiting, 0 due")
+  expect play.press("8").contains("Finish 3 more clues first.") and play.app.screen is :lessons
+
+  _ = play.press("1\r{boat}\r{crate}")
+  expect play.at_menu("8").contains("Finish 1 more clue first.")
+
+  expect play.press("1\r{tablet}").contains("Credit 11")
+  screen = play.at_menu()
+  expect screen.contains("1 waiting, 1 due") and screen.contains("✓ 4")
+}
+
+test "a skip after a hint joins the line, but outlines alone or a plain skip don't" {
+  var play = Play.new()
+  expect play.press("1{ctrl_n}?{boat}").contains("Explained!")
+  expect play.at_menu().contains("0 waiting, 0 due")
+  _ = play.press("1\r?{ctrl_n}")
+  expect play.at_menu().contains("1 waiting, 0 due")
+  _ = play.press("1" + ctrl_n.repeat(5))
+  screen = play.at_menu("8")
+  expect screen.contains("1 waiting, 0 due") and screen.contains("Finish 3 more clues")
+}
+
+test "clues that are finished with hints, in any lesson, count toward the wait" {
+  var play = Play.new()
+  _ = play.press("1?{ctrl_n}")
+  for key in ["2", "5", "7"] { _ = play.at_menu(key + "?".repeat(12)) }
+  expect play.at_menu().contains("4 waiting, 1 due")
+}

@@ -1,0 +1,47 @@
+// The line of clues that beat the learner, and are waiting for a second look.
+import ./attempt { Attempt }
+import ./grammar { has_one_reading }
+
+// The number of other clues that the learner has to finish before a clue is due.
+const clues_between_looks = 3
+
+pub type Wait = Int where 0 <= it <= clues_between_looks
+
+pub data Waiting { attempt: Attempt, wait: Wait }
+
+pub type Line { pub readonly clues: List<Waiting> = [] }
+  claim every waiting in @clues { has_one_reading(waiting.attempt.clue) }
+
+pub fn Line.new() -> Line { Line {} }
+
+// Sends a clue to the back, with nothing on show.
+pub fn Line.join(edit self, attempt: Attempt) {
+  proved require has_one_reading(attempt.clue)
+  claim has_joined(old @clues, attempt, @clues)
+
+  @clues.push(Waiting { attempt: attempt.again(), wait: clues_between_looks })
+}
+
+// Whether `now` is `was` with this clue behind it, blank, and waiting for three others.
+pub spec fn has_joined(was: [Waiting], attempt: Attempt, now: [Waiting]) -> Bool {
+  now.size == was.size + 1
+    and (every at in 0..was.size { identical(now[at], was[at]) })
+    and now[was.size].wait == 3
+    and now[was.size].attempt.is_another_look_at(attempt)
+}
+
+// Call this before the finished clue joins, since it doesn't count toward its own wait.
+pub fn Line.count_finished_clue(edit self) {
+  claim @clues.size == old @clues.size
+  claim every at in 0..@clues.size {
+    identical(@clues[at].attempt, (old @clues)[at].attempt)
+      and @clues[at].wait == max((old @clues)[at].wait - 1, 0)
+  }
+
+  @clues = @clues.map(waiting => Waiting { ..waiting, wait: max(waiting.wait - 1, 0) })
+}
+
+pub fn Line.due_count(self) -> Size { @clues.count(waiting => waiting.wait == 0) }
+
+// How many more clues have to be finished before one is due, or none if none is waiting.
+pub fn Line.shortest_wait(self) -> Wait? { @clues.map(waiting => waiting.wait).min() }
