@@ -26,13 +26,16 @@ pub type App {
   pub screen: Screen = :lessons,
   // Where the menu's highlight is. That lesson isn't opened until the learner starts it.
   pub highlighted: Choice = :lesson(:joining),
+  // The last lesson that was opened. `attempt` is its clue, or else Second look's.
   pub readonly lesson: Lesson,
+  pub readonly is_second_look: Bool = false,
   pub readonly attempt: Attempt,
-  // The clue that each of the other lessons was left on.
+  // The clue that each lesson was left on, unless that's `attempt`.
   paused: Map<Lesson, Attempt> = Map(),
   // The number of clues that have been explained in each lesson.
   explained: Map<Lesson, Int> = Map(),
-  pub readonly line: Line = Line.new(),
+  // Second look's clues, apart from `attempt`. `whole_line` has that too.
+  line: Line = Line.new(),
   pub readonly feedback: Feedback = :new_clue,
   // The number of pieces that the learner has found, in all of their clues.
   pub readonly credit: Int = 0,
@@ -46,6 +49,7 @@ pub type App {
   claim every _, attempt in @paused { has_one_reading(attempt.clue) }
 
   claim is_true_of(@feedback, @attempt)
+  claim @paused.has(@lesson) == @is_second_look
 
 pub spec fn is_true_of(feedback: Feedback, attempt: Attempt) -> Bool {
   match feedback {
@@ -179,7 +183,7 @@ pub fn App.ask_for_hint(edit self) {
 
 fn App.count_if_finished(edit self) {
   if not @attempt.is_finished() { return }
-  @explained.increment(@lesson)
+  if not @is_second_look { @explained.increment(@lesson) }
   @line.count_finished_clue()
   if not @attempt.revealed.is_empty() { @line.join(@attempt) }
 }
@@ -188,24 +192,74 @@ pub fn App.explained_count(self, lesson: Lesson) -> Int { @explained.get(lesson)
 
 // Each lesson carries on from where it was left.
 pub fn App.choose_lesson(edit self, lesson: Lesson) {
-  claim @lesson == lesson
-  claim every other: Lesson {
-    if (old self).attempt_at(other) is some(was) {
-      @attempt_at(other) is some(now) and identical(now, was)
-    }
-  }
+  claim @lesson == lesson and not @is_second_look
+  claim @keeps_lessons_of(old self)
 
-  if lesson == @lesson { return }
-  @paused[@lesson] = @attempt
-  @lesson = lesson
+  if lesson == @lesson and not @is_second_look { return }
+  if @is_looking() { @line.put_back(@attempt) }
+  if not @is_second_look { @paused[@lesson] = @attempt }
+  (@lesson, @is_second_look) = (lesson, false)
   @start(@paused.swap_remove(lesson) else Attempt.new(@setter.next_clue(lesson)))
 }
 
+spec fn App.keeps_lessons_of(self, earlier: App) -> Bool {
+  every lesson: Lesson {
+    if earlier.attempt_at(lesson) is some(was) {
+      @attempt_at(lesson) is some(now) and identical(now, was)
+    }
+  }
+}
+
 spec fn App.attempt_at(self, lesson: Lesson) -> Attempt? {
-  if lesson == @lesson { @attempt } else { @paused.get(lesson) }
+  if lesson == @lesson and not @is_second_look { @attempt } else { @paused.get(lesson) }
+}
+
+// Opens the first clue that's due. Returns false, and changes nothing, if there's none.
+pub fn App.choose_second_look(edit self) -> Bool {
+  claim if result { @is_second_look } else { identical(self, old self) }
+  claim @keeps_lessons_of(old self)
+
+  if @is_looking() { return true }
+  attempt = @line.take_due() else return false
+  if not @is_second_look { @paused[@lesson] = @attempt }
+  @is_second_look = true
+  @start(attempt)
+  true
+}
+
+// Whether `attempt` is out of the line. Once it's finished, it has left for good or joined again.
+fn App.is_looking(self) -> Bool { @is_second_look and not @attempt.is_finished() }
+
+// A clue that's open in Second look still counts as waiting and due.
+pub fn App.whole_line(self) -> Line {
+  var line = copy @line
+  if @is_looking() { line.put_back(@attempt) }
+  line
+}
+
+// A lesson always has another clue.
+pub fn App.has_next_clue(self) -> Bool { not @is_second_look or @line.due_count() > 0 }
+
+// Moves on from a clue of Second look, to the next that's due. Returns false if there's none.
+pub fn App.next_look(edit self) -> Bool {
+  proved require @is_second_look
+  claim @is_second_look == result
+  claim @keeps_lessons_of(old self)
+
+  if @is_looking() { @line.join(@attempt) }
+  if @line.take_due() is some(attempt) {
+    @start(attempt)
+  } else {
+    @is_second_look = false
+    @start(@paused.swap_remove(@lesson) else panic("Second look pauses the lesson"))
+  }
+
+  @is_second_look
 }
 
 pub fn App.next_clue(edit self) {
+  proved require not @is_second_look
+
   // Nothing of the new clue is on show, and the other lessons keep theirs.
   claim @attempt.is_blank() and @attempt.earned_earlier.is_empty()
   claim @lesson == old @lesson and identical(@paused, old @paused)

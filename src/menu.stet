@@ -8,12 +8,11 @@ import ./clue { Clue, Definition }
 import ./diagram
 import ./lesson { Lesson }
 import ./piece { Signal }
+import ./second_look { Line }
 
 const introduction = "A cryptic clue says the same word twice. One end defines it, and the rest tells you how to build it from smaller pieces. You type the pieces."
 
 const choices: List<Choice> = Lesson.all.map(it => Choice.lesson(it)) + [Choice.second_look]
-
-const second_look_key: Char = '8'
 
 const notice = Style { color: :yellow }
 
@@ -24,15 +23,16 @@ pub fn show(edit app: App) {
     diagram.put_centered(edit frame, picture)
   })
 
+  line = app.whole_line()
   height = ui.Length.fixed(choices.size)
   highlighted = choices.find(app.highlighted) else panic("every choice is in the menu")
   chosen = ui.list("lessons", choices.size, highlighted, height: height, at => match choices[at] {
     :lesson(lesson) => lesson_row(lesson, app.explained_count(lesson))
-    :second_look => second_look_row(app)
+    :second_look => second_look_row(line)
   })
 
   app.highlighted = choices[chosen]
-  ui.label(if app.highlighted is :second_look { why_none_is_due(app) } else { "" }, style: notice)
+  ui.label(if app.highlighted is :second_look { why_none_is_due(line) } else { "" }, style: notice)
 
   key_bar([("↑↓", "choose"), ("Enter", "start"), ("q", "quit")])
   if ui.is_pressed(:enter) { open(edit app, choices[chosen]) }
@@ -40,14 +40,17 @@ pub fn show(edit app: App) {
     if ui.is_pressed(:char(lesson.key)) { open(edit app, :lesson(lesson)) }
   }
 
-  if ui.is_pressed(:char(second_look_key)) { open(edit app, :second_look) }
+  if ui.is_pressed(:char(second_look.key)) { open(edit app, :second_look) }
   if ui.is_pressed(:char('q')) or ui.is_pressed(:escape) { ui.quit() }
 }
 
 fn open(edit app: App, choice: Choice) {
   app.highlighted = choice
-  :lesson(lesson) = choice else return
-  app.choose_lesson(lesson)
+  match choice {
+    :lesson(lesson) => app.choose_lesson(lesson)
+    :second_look => if not app.choose_second_look() { return }
+  }
+
   app.screen = :puzzle
 }
 
@@ -59,10 +62,10 @@ fn lesson_row(lesson: Lesson, explained: Int) {
   })
 }
 
-fn second_look_row(app: App) {
+fn second_look_row(line: Line) {
   ui.row(() => {
-    title_label(second_look_key, "Second look")
-    counts = "{app.line.clues.size} waiting, {app.line.due_count()} due"
+    title_label(second_look.key, second_look.title)
+    counts = "{line.clues.size} waiting, {line.due_count()} due"
     ui.label("{counts}. A clue that beats you comes back.", width: :fill)
   })
 }
@@ -71,8 +74,8 @@ fn title_label(key: Char, title: Str) {
   ui.label(" {key} {title}", style: Style { bold: true }, width: :fixed(17))
 }
 
-fn why_none_is_due(app: App) -> Text {
-  match app.line.shortest_wait() {
+fn why_none_is_due(line: Line) -> Text {
+  match line.shortest_wait() {
     none => " No clue is waiting."
     some(0) => ""
     some(wait) => " No clue is due yet. Finish {wait.with_noun("more clue", "more clues")} first."

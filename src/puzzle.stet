@@ -7,13 +7,14 @@ import ./bars { dim, header, key_bar }
 import ./diagram
 import ./piece { Piece }
 import ./remarks
+import ./second_look
 import ./working
 
 // The longest answer has nine letters.
 const letters_width = 10
 
 pub fn show(edit app: App) {
-  header(app, app.lesson.title)
+  header(app, if app.is_second_look { second_look.title } else { app.lesson.title })
   clue_and_working(app.attempt)
   ui.column(height: :fixed(2), () => ui.styled_text(remarks.about(app.feedback, app.attempt)))
   guess_line(edit app)
@@ -83,18 +84,23 @@ fn guess_line(edit app: App) {
   claim after ui.text_input returned true { App.submit called }
 
   is_finished = app.attempt.is_finished()
+  has_next = app.has_next_clue()
   ui.row(gap: 1, () => {
     ui.label("›", style: Style { color: :cyan, bold: true })
     if is_finished {
-      ui.label("Press Enter for another clue", style: dim)
+      ui.label(
+        "Press Enter for {if has_next { "another clue" } else { "the lessons" }}",
+        style: dim,
+      )
     } else if ui.text_input("guess", edit app.draft, placeholder: "Type a piece, then Enter") {
       app.submit()
     }
   })
 
   if is_finished {
-    if ui.is_pressed(:enter) { app.next_clue() }
-    key_bar([("Enter", "next clue"), ("Tab", "crib sheet"), ("Esc", "lessons")])
+    if ui.is_pressed(:enter) { move_on(edit app) }
+    next = if has_next { "next clue" } else { "done" }
+    key_bar([("Enter", next), ("Tab", "crib sheet"), ("Esc", "lessons")])
   } else {
     // The input would take a question mark as text.
     ui.intercept_keys(event => {
@@ -103,7 +109,6 @@ fn guess_line(edit app: App) {
       true
     })
 
-    if ui.is_pressed(:char('n'), mods: :ctrl) { app.next_clue() }
     key_bar([
       ("Enter", "try it"),
       ("?", "hint"),
@@ -113,6 +118,13 @@ fn guess_line(edit app: App) {
     ])
   }
 
+  can_skip = not is_finished or app.is_second_look
+  if can_skip and ui.is_pressed(:char('n'), mods: :ctrl) { move_on(edit app) }
   if ui.is_pressed(:tab) { app.screen = :crib }
   if ui.is_pressed(:escape) { app.screen = :lessons }
+}
+
+fn move_on(edit app: App) {
+  if not app.is_second_look { return app.next_clue() }
+  if not app.next_look() { app.screen = :lessons }
 }

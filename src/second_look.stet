@@ -2,6 +2,9 @@
 import ./attempt { Attempt }
 import ./grammar { has_one_reading }
 
+pub const key: Char = '8'
+pub const title = "Second look"
+
 // The number of other clues that the learner has to finish before a clue is due.
 const clues_between_looks = 3
 
@@ -39,6 +42,27 @@ pub fn Line.count_finished_clue(edit self) {
   }
 
   @clues = @clues.map(waiting => Waiting { ..waiting, wait: max(waiting.wait - 1, 0) })
+}
+
+// Takes out the first clue that's due, for the learner to work on.
+pub fn Line.take_due(edit self) -> Attempt? {
+  spec was = old @clues
+  claim match was.find_where(waiting => waiting.wait == 0) {
+    some(at) => result is some(attempt)
+      and identical(attempt, was[at].attempt)
+      and identical(@clues, was[..at] + was[at + 1..])
+    none => result is none and identical(@clues, was)
+  }
+
+  at = try @clues.find_where(waiting => waiting.wait == 0)
+  @clues.remove(at).attempt
+}
+
+// Keeps a clue that was taken out, just as it is, so that it's the next to be taken.
+pub fn Line.put_back(edit self, take attempt: Attempt) {
+  proved require has_one_reading(attempt.clue)
+
+  @clues.insert(0, Waiting { attempt, wait: 0 })
 }
 
 pub fn Line.due_count(self) -> Size { @clues.count(waiting => waiting.wait == 0) }

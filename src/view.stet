@@ -13,6 +13,8 @@ pub fn show(edit app: App) {
   // Drawing a screen or moving the highlight never opens a lesson or replaces a clue.
   claim before App.choose_lesson(_, _) { last ui.is_pressed returned true }
   claim before App.next_clue(_) { last ui.is_pressed returned true }
+  claim before App.choose_second_look(_) { last ui.is_pressed returned true }
+  claim before App.next_look(_) { last ui.is_pressed returned true }
 
   ui.column(height: :fill, padding: (1, 0), () => match app.screen {
     :lessons => menu.show(edit app)
