@@ -60,6 +60,27 @@ pub fn find(shape: Shape, letters: [u8], edit rng: Rng) -> Piece? {
   }
 }
 
+// Whether the stock has every cue, signal and shuffled word of this wordplay.
+pub fn is_in_stock(wordplay: Piece) -> Bool {
+  claim if result { is_from_stock(wordplay) }
+
+  letters = wordplay.letters
+  if letters.is_empty() or not letters.all(letter => letter is 'A'..='Z') { return false }
+  match wordplay.recipe {
+    :stands_for(cue) => stock.cues(letters).has(cue)
+    :as_written(_) => false
+    :changed(:anagram, used, source) => stock.signals(:change(:anagram)).has(used)
+      and source.recipe is :as_written(_)
+      and stock.anagrams(letters).has(source.letters)
+    :changed(change, used, source) =>
+      stock.signals(:change(change)).has(used) and is_in_stock(source)
+    :joined(used, first, second) =>
+      stock.signals(:join).has(used) and is_in_stock(first) and is_in_stock(second)
+    :wrapped(used, outer, inner, _) =>
+      stock.signals(:wrap).has(used) and is_in_stock(outer) and is_in_stock(inner)
+  }
+}
+
 fn find_join(first: Shape, second: Shape, letters: [u8], edit rng: Rng) -> Piece? {
   claim if result is some(found) { found.letters == letters }
   claim if result is some(found) and is_capitals(letters) { is_from_stock(found) }

@@ -49,6 +49,7 @@ pub fn Setter.new(seed: i128) -> Setter { Setter { rng: random.new(seed) } }
 
 // An answer only comes up again once the lesson has run out of others.
 pub fn Setter.next_clue(edit self, lesson: Lesson) -> Clue {
+  claim can_set(result)
   claim is_fair(result)
   claim is_from_stock(result)
 
@@ -141,6 +142,7 @@ fn find_clue(at: Int, shape: Shape, seed: Int) -> Clue? {
     clue.answer == stock.words[at].letters and is_from_stock(clue)
   }
 
+  claim if result is some(clue) { can_set(clue) }
   claim if result is some(clue) { is_fair(clue) }
   claim if result is some(clue) { clue.text().size <= max_clue_size }
   claim if result is some(clue) { not is_dull(clue.wordplay) }
@@ -156,14 +158,34 @@ fn find_clue(at: Int, shape: Shape, seed: Int) -> Clue? {
   for _ in 0..tries_per_answer {
     wordplay = try search.find(shape, answer.letters, edit rng)
     for clue in assemble(answer, wordplay, edit rng) {
-      if clue.text().size <= max_clue_size and not is_dull(clue.wordplay) and is_fair(clue) {
-        proof follows_from_stock(clue)
-        return clue
-      }
+      if can_set(clue) { return clue }
     }
   }
 
   none
+}
+
+// The test that every clue has to pass, whether it's new or was saved with another stock.
+pub fn can_set(clue: Clue) -> Bool {
+  claim if result {
+    is_from_stock(clue) and is_fair(clue) and not is_dull(clue.wordplay)
+  }
+
+  claim if result { clue.text().size <= 48 }
+  claim if result {
+    clue.wordplay.all_layers().count(layer => layer.letters.size == 1) <= 1
+  }
+
+  claim if result { grammar.has_one_reading(clue) }
+  claim if result { is_reading(clue.text(), own_reading(clue)) }
+  claim if result { grammar.prints_anagrams(clue.text(), clue.wordplay) }
+
+  if clue.text().size > max_clue_size or is_dull(clue.wordplay) { return false }
+  if not stock.words.any(word => word.letters == clue.answer) { return false }
+  if not stock.cues(clue.answer).has(clue.definition.words) { return false }
+  if not search.is_in_stock(clue.wordplay) { return false }
+  proof follows_from_stock(clue)
+  is_fair(clue)
 }
 
 // Puts a definition at each end of the wordplay in turn. Only one may be fair: "celebrity rodents

@@ -293,3 +293,41 @@ test "a second reading is unfair even if it goes through a barred word" {
   expect others.size == 1 and others[0].wordplay.layers().any(layer => layer.text() == "RAPE")
   expect not is_fair(clue)
 }
+
+test "all the wordplay that the search finds is in the stock" {
+  var rng = random.new(2)
+  for shape in each(Lesson.all).shapes() {
+    for answer in stock.words {
+      if search.find(shape, answer.letters, edit rng) is some(found) {
+        expect search.is_in_stock(found)
+      }
+    }
+  }
+}
+
+fn lair(cue: Str = "tune", signal: Str = "") -> Piece {
+  piece.join(after(signal), piece.stands_for("left", "L"), piece.stands_for(cue, "AIR"))
+}
+
+test "a clue can't be set if the stock lacks its definition, a cue or a signal" {
+  expect can_set(clue_for("den", lair(), :after))
+  expect not can_set(clue_for("burrow", lair(), :after))
+  expect not can_set(clue_for("den", lair(cue: "ditty"), :after))
+  expect not can_set(clue_for("den", lair(signal: "beside"), :after))
+}
+
+test "nor can a fair one whose answer or shuffled word isn't one of the stock's" {
+  rat = clue_for("rodent", reversal(after("turned"), stock.cues("TAR")[0], "TAR"))
+  arsenal = piece.join(
+    after(""),
+    shuffle(before("wild"), "snear", "ARSEN"),
+    piece.stands_for("aluminum", "AL"),
+  )
+  clue = each(rat, clue_for("armory", arsenal))
+  expect is_fair(clue) and not can_set(clue)
+}
+
+test "nor can one from the stock that has a second answer" {
+  clue = clue_for("celebrity", reversal(before("retreating"), "rodents", "RATS"))
+  expect search.is_in_stock(clue.wordplay) and not can_set(clue)
+}
