@@ -1,9 +1,10 @@
 // The tutor's state, and what the learner can do to it. This module knows nothing about the screen.
-import ./attempt { Attempt, Hint }
+import ./attempt { Attempt, Hint, SavedAttempt }
 import ./clue
 import ./grammar { Reading, has_one_reading, is_capitals, is_reading }
 import ./lesson { Lesson }
 import ./piece { Letters }
+import ./progress { Progress }
 import ./second_look { Line }
 import ./setter { Setter }
 
@@ -68,6 +69,41 @@ pub fn App.new(seed: i128) -> App {
   var setter = Setter.new(seed)
   attempt = Attempt.new(setter.next_clue(:joining))
   App { setter, lesson: :joining, attempt }
+}
+
+pub fn App.progress(self) -> Progress {
+  var attempts = Map<Lesson, SavedAttempt>()
+  for lesson, attempt in @paused { attempts[lesson] = attempt.saved() }
+  if not @is_second_look { attempts[@lesson] = @attempt.saved() }
+  Progress {
+    credit: @credit,
+    last_lesson: @lesson,
+    attempts,
+    explained: @explained,
+    answers: @setter.saved(),
+    line: @whole_line().saved(),
+  }
+}
+
+// Starts at the menu. The seed only chooses the clues that are set from now on.
+pub fn App.restore(saved: Progress, seed: i128) -> App {
+  var setter = Setter.restore(saved.answers, seed), paused = Map<Lesson, Attempt>()
+  for lesson, kept in saved.attempts {
+    if Attempt.restore(kept) is some(attempt) { paused[lesson] = attempt }
+  }
+
+  lesson = saved.last_lesson
+  attempt = paused.swap_remove(lesson) else Attempt.new(setter.next_clue(lesson))
+  App {
+    setter,
+    highlighted: :lesson(lesson),
+    lesson,
+    attempt,
+    paused,
+    explained: saved.explained,
+    line: Line.restore(saved.line),
+    credit: saved.credit,
+  }
 }
 
 // Tries the draft as a piece.

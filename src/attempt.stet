@@ -1,6 +1,7 @@
 // A learner's progress through one clue.
-import ./clue { Clue }
+import ./clue { Clue, Definition }
 import ./piece { Letters, Piece }
+import ./setter
 
 pub type Attempt {
   pub readonly clue: Clue,
@@ -153,4 +154,56 @@ pub fn Attempt.hint(edit self) -> Hint? {
   is_revealed = @outlined.has(piece.letters)
   if is_revealed { @revealed.add(piece.letters) } else { @outlined.add(piece.letters) }
   Hint { piece, is_revealed }
+}
+
+// An attempt whose clue may no longer be one that the tutor would set.
+pub data SavedAttempt {
+  definition: Definition,
+  wordplay: Piece,
+  typed: Set<Letters>,
+  outlined: Set<Letters>,
+  revealed: Set<Letters>,
+  earned_earlier: Set<Letters>,
+} where has_hints_in_order(wordplay, typed, outlined, revealed)
+
+fn has_hints_in_order(
+  wordplay: Piece,
+  typed: Set<Letters>,
+  outlined: Set<Letters>,
+  revealed: Set<Letters>,
+) -> Bool {
+  wordplay.layers()
+    .filter(piece => outlined.has(piece.letters) or revealed.has(piece.letters))
+    .all(piece => {
+      layers = piece.layers()
+      layers[..layers.size - 1].all(
+        smaller => typed.has(smaller.letters) or revealed.has(smaller.letters)
+      )
+    })
+}
+
+pub fn Attempt.saved(self) -> SavedAttempt {
+  SavedAttempt {
+    definition: @clue.definition,
+    wordplay: @clue.wordplay,
+    typed: @typed,
+    outlined: @outlined,
+    revealed: @revealed,
+    earned_earlier: @earned_earlier,
+  }
+}
+
+// Returns none if the stock or the barred words now rule its clue out.
+pub fn Attempt.restore(saved: SavedAttempt) -> Attempt? {
+  claim if result is some(attempt) { setter.can_set(attempt.clue) }
+
+  clue = try Clue.of(saved.wordplay.letters, saved.definition, saved.wordplay)
+  if not setter.can_set(clue) { return none }
+  Attempt {
+    clue,
+    typed: saved.typed,
+    outlined: saved.outlined,
+    revealed: saved.revealed,
+    earned_earlier: saved.earned_earlier,
+  }
 }

@@ -1,5 +1,6 @@
 // The pieces of a clue's wordplay. A piece is some letters and the way that they're made, usually
 // from smaller pieces. Only this module can make one, so its letters always follow from its recipe.
+import bytes { Bytes }
 
 // Capitals, with no spaces.
 pub type Letters = List<u8>
@@ -24,6 +25,9 @@ pub type Recipe =
 pub type Piece { pub readonly letters: Letters, pub readonly recipe: Recipe }
   // This holds at every layer, since the pieces in a recipe are Pieces too.
   claim makes(@recipe, @letters)
+
+// A piece that's read is tested against that claim.
+pub Piece is Bytes
 
 spec fn makes(recipe: Recipe, letters: [u8]) -> Bool {
   match recipe {

@@ -1,5 +1,5 @@
 // The line of clues that beat the learner, and are waiting for a second look.
-import ./attempt { Attempt }
+import ./attempt { Attempt, SavedAttempt }
 import ./grammar { has_one_reading }
 
 pub const key: Char = '8'
@@ -69,3 +69,18 @@ pub fn Line.due_count(self) -> Size { @clues.count(waiting => waiting.wait == 0)
 
 // How many more clues have to be finished before one is due, or none if none is waiting.
 pub fn Line.shortest_wait(self) -> Wait? { @clues.map(waiting => waiting.wait).min() }
+
+pub data SavedWaiting { attempt: SavedAttempt, wait: Wait }
+
+pub fn Line.saved(self) -> List<SavedWaiting> {
+  @clues.map(waiting => SavedWaiting { attempt: waiting.attempt.saved(), wait: waiting.wait })
+}
+
+// The clues that can still be set keep their order and their waits.
+pub fn Line.restore(saved: [SavedWaiting]) -> Line {
+  clues = saved.filter_map(waiting => {
+    Waiting { attempt: try Attempt.restore(waiting.attempt), wait: waiting.wait }
+  })
+
+  Line { clues }
+}

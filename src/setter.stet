@@ -47,6 +47,28 @@ spec fn has_run_out(lesson: Lesson, used: Set<Letters>) -> Bool {
 
 pub fn Setter.new(seed: i128) -> Setter { Setter { rng: random.new(seed) } }
 
+pub data UsedAnswers { used: Set<Letters>, reused: Map<Lesson, Set<Letters>> }
+
+pub fn Setter.saved(self) -> UsedAnswers {
+  UsedAnswers { used: @used_answers, reused: @reused_answers }
+}
+
+pub fn Setter.restore(saved: UsedAnswers, seed: i128) -> Setter {
+  claim result.used_answers == saved.used
+
+  // A lesson that had started over carries on, unless the stock has gained an answer for it.
+  claim every lesson, reused in saved.reused {
+    if has_run_out(lesson, saved.used) { result.reused_answers.get(lesson) == reused }
+  }
+
+  var setter = Setter { rng: random.new(seed), used_answers: saved.used }
+  for lesson, reused in saved.reused {
+    if setter.choose(lesson, saved.used) is none { setter.reused_answers[lesson] = reused }
+  }
+
+  setter
+}
+
 // An answer only comes up again once the lesson has run out of others.
 pub fn Setter.next_clue(edit self, lesson: Lesson) -> Clue {
   claim can_set(result)

@@ -331,3 +331,21 @@ test "nor can one from the stock that has a second answer" {
   clue = clue_for("celebrity", reversal(before("retreating"), "rodents", "RATS"))
   expect search.is_in_stock(clue.wordplay) and not can_set(clue)
 }
+
+test "a lesson that has started over carries on through its answers after each restart" {
+  var setter = Setter.new(1), answers = List<Letters>()
+  for _ in 0..6 {
+    answers.append(setter.next_answers(:wrapping, 80))
+    setter = Setter.restore(setter.saved(), 1)
+  }
+
+  count = Set.of(answers).size
+  expect count < 240 and answers.chunks(count).all(round => Set.of(round).size == round.size)
+}
+
+test "a lesson that had started over gives an answer that the stock has gained" (seed: Int) {
+  used = Set.of(stock.words.map(word => word.letters).filter(word => word != "KEEP".bytes))
+  saved = UsedAnswers { used, reused: Map.of_pairs([(Lesson.reversing, Set<Letters>())]) }
+  var setter = Setter.restore(saved, seed)
+  expect setter.next_clue(:reversing).answer == "KEEP".bytes
+}
