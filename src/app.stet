@@ -41,6 +41,8 @@ pub type App {
   // The number of pieces that the learner has found, in all of their clues.
   pub readonly credit: Int = 0,
   pub draft: Text = "",
+  // The last save failed, or there's nowhere to save.
+  pub is_unsaved: Bool = false,
 }
   claim every method { @credit >= old @credit }
   claim every method except [submit] { @credit == old @credit }

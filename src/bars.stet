@@ -12,6 +12,10 @@ pub fn header(app: App, title: Str) {
     ui.label("Cryptic Clues in Layers", style: Style { bold: true })
     ui.label(title, style: Style { color: :cyan })
     ui.spacer()
+    if app.is_unsaved {
+      ui.label("Not saved", style: Style { color: :red, bold: true })
+    }
+
     ui.label("Credit {app.credit}", style: Style { color: :green, bold: true })
   })
 

@@ -1,20 +1,23 @@
-// cryptic [--seed N]
+// cryptic [--seed N] [--progress FILE]
 //
 // A tutor for cryptic crossword wordplay, which fills the terminal until the learner quits.
 import cli
 import io
 import screen_io { ScreenIo }
+import settings
 import terminal
 import extra/term_ui as ui
 import ./app { App }
+import ./saving { Saver, SaverSlot, Slot }
 import ./view
 
 // Teaches cryptic crossword wordplay, a piece at a time.
 data Options {
-  seed: Int?,  // get the same clues each time
+  seed: Int?,           // get the same clues each time, and only save with --progress
+  progress: cli.File?,  // keep progress in FILE, and not in ~/.cryptic-progress
 }
 
-Options is cli.Cli { seed as "--seed N" }
+Options is cli.Cli { seed as "--seed N", progress as "--progress FILE" }
 
 // How long the program has to finish after a signal such as SIGTERM.
 const time_to_stop = 5s
@@ -24,18 +27,46 @@ fn run_on_screen(edit app: App) -> ui.Ending {
   (ending, received) = terminal.full_screen(time_to_stop, screen => with ScreenIo = screen.io() {
     ui.run(edit app, (edit draft, edit provider) => with ui.View = edit provider {
       view.show(edit draft)
+      saving.save_changes(edit draft)
     })
   })
+
+  saving.save_changes(edit app, is_quitting: true)
 
   // If a signal stopped the program, it exits by that signal once main has returned.
   if received is some(signal) { Signals.exit_with_signal(signal) }
   ending
 }
 
-fn main() -> u8 {
+pub fn main() -> u8 {
   options = cli.read<Options>("cryptic") catch e { return cli.report(e) }
-  var app = App.new(options.seed else Random.below(Int.max_value()))
-  ending = run_on_screen(edit app) catch e {
+  seed = options.seed else Random.below(Int.max_value())
+  if options.progress is some(file) { return play_saved(file.path(), is_in_home: false, seed) }
+  if options.seed is not none { return play(App.new(seed), none) }
+
+  home_file = settings.path("HOME/.cryptic-progress") catch _ { none }
+  if home_file is some(path) { return play_saved(path, is_in_home: true, seed) }
+
+  var app = App.new(seed)
+  app.is_unsaved = true
+  play(app, none)
+}
+
+fn play_saved(path: Path, is_in_home: Bool, seed: Int) -> u8 {
+  (app, saver) = saving.start(path, is_in_home, seed) catch refusal {
+    return io.report(1, match refusal {
+      :in_use => "cryptic: {path} is in use by another tutor"
+      :not_progress => "cryptic: {path} is damaged, or isn't this tutor's progress"
+      :no_folder => "cryptic: {path} is in a folder that doesn't exist"
+      :unreadable(cause) => "cryptic: can't read {cause}"
+    })
+  }
+
+  play(app, saver)
+}
+
+fn play(take app: App, take saver: Saver?) -> u8 {
+  ending = with SaverSlot = Slot { saver } { run_on_screen(edit app) } catch e {
     return io.report(1, "cryptic: can't use the terminal: {e}")
   }
 

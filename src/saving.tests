@@ -1,0 +1,182 @@
+// These tests run the real main on a simulated machine, which can have several tutors at once.
+import extra/tui
+import server/scenarios {
+  HostProcess, becomes_true, main_host, read_file_bytes, start_command, write_file,
+}
+import ./main
+import ./reader
+
+const fresh = "--seed 4392 --progress mine"
+
+fn screen(tutor: HostProcess) -> Text {
+  var pane = tui.Pane.new(80, 24, 0)
+  _ = pane.push(tutor.terminal_output().bytes)
+  pane.frame(0).text()
+}
+
+// Types the keys, and returns the screen once the tutor has dealt with them.
+fn press(tutor: HostProcess, keys: Str) -> Text {
+  tutor.type_text(keys)
+  scenarios.wait(1s)
+  screen(tutor)
+}
+
+fn launch(arguments: Str) -> HostProcess {
+  tutor = start_command(arguments, has_terminal: true)
+  expect becomes_true(1s, () => screen(tutor).contains("Second look"))
+  tutor
+}
+
+fn stop(tutor: HostProcess) {
+  _ = press(tutor, "\x03")
+  expect tutor.exit_code() == 130
+}
+
+fn expect_refusal(arguments: Str, file: Str, reason: Str) {
+  before = read_file_bytes(file)
+  result = scenarios.run_command(arguments)
+  expect result.exit_code == 1 and result.stdout == ""
+  expect result.stderr.contains(file) and result.stderr.contains(reason)
+  expect read_file_bytes(file) == before
+}
+
+test "a tutor that's killed has saved every move, but not a half-typed guess" with scenarios {
+  scenarios.run(main.main, autostart: false, () => {
+    first = launch(fresh)
+    expect press(first, "1air\r?la").contains("› la")
+    first.signal(:kill)
+    _ = first.wait_for_exit(1s)
+
+    second = launch("--progress mine")
+    expect screen(second).contains("Credit 1") and not screen(second).contains("Not saved")
+    shown = press(second, "1")
+    expect shown.contains("┆ Left ┆ │ tune │ den (4)") and shown.contains("╰ AIR ─╯")
+    expect shown.contains("› Type a piece")
+    expect press(second, "?").contains("Hint: that piece is L.")
+  })
+}
+
+test "a file that isn't whole progress is refused, and left as it was" with scenarios {
+  scenarios.run(main.main, autostart: false, () => {
+    stop(launch(fresh))
+    good = read_file_bytes("mine") else panic("it was saved")
+    write_file("mine", each(copy "hello".bytes, List<u8>(), copy good[..good.size / 2]))
+    expect_refusal(each(fresh, "--progress mine"), "mine", "isn't this tutor's progress")
+  })
+}
+
+test "so is one that can't be read, or is in a missing folder" with scenarios {
+  scenarios.run(main.main, autostart: false, files: [("folder/mine", "hello")], () => {
+    expect_refusal("--progress folder", "folder", "can't read")
+    expect_refusal("--progress nowhere/mine", "nowhere/mine", "folder that doesn't exist")
+    main_host().edit_disk(disk => disk.denied = ["folder/mine"])
+    expect_refusal("--progress folder/mine", "folder/mine", "can't read")
+  })
+}
+
+test "a file that's in use is refused, and its tutor and one beside it play on" with scenarios {
+  scenarios.run(main.main, autostart: false, () => {
+    (first, beside) = (launch(fresh), launch("--seed 4392 --progress yours"))
+    expect_refusal(fresh, "mine", "in use")
+    beside.type_text("1l\rair\r")
+    expect press(first, "1air\r").contains("Credit 1")
+    expect_refusal(fresh, "mine", "in use")
+
+    stop(first)
+    stop(beside)
+    expect screen(launch(fresh)).contains("Credit 1")
+    expect screen(launch("--progress yours")).contains("Credit 2")
+  })
+}
+
+test "of tutors that start on one file at the same time, just one plays" with scenarios {
+  scenarios.run(main.main, autostart: false, () => {
+    if each(false, true) { stop(launch(fresh)) }
+    simulate(only: [], () => {
+      tutors = List.filled_by(3, _ => start_command(fresh, has_terminal: true))
+      scenarios.wait(5s)
+      expect tutors.count(tutor => tutor.exit_code() is none) == 1
+      expect tutors.count(tutor => tutor.exit_code() == 1 and tutor.stderr().contains("in use"))
+        == 2
+    })
+  })
+}
+
+const home_file = "/home/ann/.cryptic-progress"
+
+test "progress is kept in the home folder, unless there's only a seed" with scenarios {
+  files: [(Str, [u8]); 1] = [(home_file, "hello")]
+  scenarios.run(main.main, autostart: false, settings: ["HOME=/home/ann"], files: files, () => {
+    expect_refusal("", home_file, "isn't this tutor's progress")
+    seeded = launch("--seed 4392")
+    expect press(seeded, "1").contains("Left tune den (4)")
+    expect not press(seeded, "air\r").contains("Not saved")
+    stop(seeded)
+    expect scenarios.read_file(home_file) == "hello"
+
+    scenarios.remove_file(home_file)
+    first = launch("")
+    expect press(first, "4" + "?".repeat(12)).contains("Explained!")
+    stop(first)
+    expect press(launch(""), "\r").contains("Explained!")
+  })
+}
+
+test "with no home folder, every screen says that nothing is saved" with scenarios {
+  setting = each("OTHER=1", "HOME=", "HOME=/nowhere", "HOME=/dev/null")
+  scenarios.run(main.main, autostart: false, settings: [setting], () => {
+    tutor = launch("")
+    for keys in ["", "7", "??", "\t"] { expect press(tutor, keys).contains("Not saved") }
+    stop(tutor)
+  })
+}
+
+fn set_free_bytes(count: Int) { main_host().edit_disk(disk => disk.free_bytes = count) }
+
+test "after a failed save, every screen says so until one succeeds" with scenarios {
+  scenarios.run(main.main, autostart: false, () => {
+    tutor = launch(fresh)
+    set_free_bytes(0)
+    for keys in ["1air\r", "\t", "\t", "\x1b", "1"] {
+      expect press(tutor, keys).contains("Not saved")
+    }
+
+    set_free_bytes(1_000_000)
+    if each(true, false) { expect not press(tutor, "?").contains("Not saved") }
+    stop(tutor)
+    expect screen(launch(fresh)).contains("Credit 1")
+  })
+}
+
+// What a learner reads of a clue that has nothing solved.
+fn clue_on(shown: Str) -> Text {
+  line = shown.lines().first_where(line => line.trim().ends_with(")")) else panic("there's a clue")
+  copy line.trim()
+}
+
+fn answer_to(clue: Str) -> List<u8> {
+  (text, some(length)) = clue.cut_text(" (") else panic("it has a length")
+  [answer] = reader.answers(text, length.trim_suffix(")").to_int() else 0) else panic("it's fair")
+  answer
+}
+
+test "five runs with one seed skip 100 different answers" with scenarios {
+  set_time_limit(120s)
+  scenarios.run(main.main, autostart: false, () => {
+    var answers = Set<List<u8>>(), left = ""
+    for run in 0..5 {
+      tutor = launch("--seed 1 --progress mine")
+      var clue = clue_on(press(tutor, "3"))
+      expect run == 0 or clue == left
+      for _ in 0..20 {
+        answers.add(answer_to(clue))
+        clue = clue_on(press(tutor, "\x0e"))
+      }
+
+      left = clue
+      stop(tutor)
+    }
+
+    expect answers.size == 100
+  })
+}
