@@ -5,6 +5,8 @@ import ./app { App }
 
 pub const dim = Style { dim: true }
 
+const warning = "Not saved"
+
 pub fn header(app: App, title: Str) {
   claim any ui.label(content: content) returned _ { content == "Credit {app.credit}" }
 
@@ -13,7 +15,8 @@ pub fn header(app: App, title: Str) {
     ui.label(title, style: Style { color: :cyan })
     ui.spacer()
     if app.is_unsaved {
-      ui.label("Not saved", style: Style { color: :red, bold: true })
+      // Its width is fixed, or a narrow window would cut it short.
+      ui.label(warning, style: Style { color: :red, bold: true }, width: :fixed(warning.size))
     }
 
     ui.label("Credit {app.credit}", style: Style { color: :green, bold: true })

@@ -630,3 +630,9 @@ test "so it does in a long game, where clues come back many times" {
 
   expect_model(1, visits)
 }
+
+test "every screen has room for Not saved, even in a small window" {
+  var play = Play.new(size: each((80, 24), (40, 14), (24, 20)))
+  play.app.is_unsaved = true
+  for keys in ["", "7", "\t"] { expect play.press(keys).contains("Not saved") }
+}
