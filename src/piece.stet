@@ -1,6 +1,5 @@
 // The pieces of a clue's wordplay. A piece is some letters and the way that they're made, usually
 // from smaller pieces. Only this module can make one, so its letters always follow from its recipe.
-import bytes { Bytes }
 
 // Capitals, with no spaces.
 pub type Letters = List<u8>
@@ -25,9 +24,6 @@ pub type Recipe =
 pub type Piece { pub readonly letters: Letters, pub readonly recipe: Recipe }
   // This holds at every layer, since the pieces in a recipe are Pieces too.
   claim makes(@recipe, @letters)
-
-// A piece that's read is tested against that claim.
-pub Piece is Bytes
 
 spec fn makes(recipe: Recipe, letters: [u8]) -> Bool {
   match recipe {
@@ -88,6 +84,30 @@ pub fn wrap(signal: Signal, take outer: Piece, take inner: Piece, at: Size) -> P
 
   letters = outer.letters[..at] + inner.letters + outer.letters[at..]
   Piece { letters, recipe: :wrapped(signal, outer, inner, at) }
+}
+
+pub data SavedPiece { letters: Letters, recipe: Recipe }
+
+// A saved piece is made again from its recipe, and isn't read unless that gives its letters.
+pub Piece is StandIn {
+  fn stand_in(self) -> SavedPiece { SavedPiece { letters: @letters, recipe: @recipe } }
+
+  fn from_stand_in(take saved: SavedPiece) -> Piece? {
+    made = match saved.recipe {
+      :stands_for(cue) => stands_for(cue, saved.letters)
+      :as_written(words) => as_written(words)
+      :changed(:reverse, signal, source) => reverse(signal, source)
+      :changed(:anagram, signal, source) => try anagram(signal, source, saved.letters)
+      :changed(_, _, source) if source.letters.is_empty() => return none
+      :changed(:behead, signal, source) => behead(signal, source)
+      :changed(:curtail, signal, source) => curtail(signal, source)
+      :joined(signal, first, second) => join(signal, first, second)
+      :wrapped(_, outer, _, at) if not (0 < at < outer.letters.size) => return none
+      :wrapped(signal, outer, inner, at) => wrap(signal, outer, inner, at)
+    }
+
+    if made.letters == saved.letters { made } else { none }
+  }
 }
 
 pub fn Piece.text(self) -> Text { @letters.utf8_lossy() }

@@ -33,3 +33,18 @@ test "a signal's side sets the order of the words, and not of the letters" {
 test "each layer comes after the ones that it's made from" {
   expect start_wordplay().layers().map(layer => layer.text()) == ["ST", "RAT", "TAR", "START"]
 }
+
+test "a saved piece is only read if its recipe makes its letters" {
+  (rat, nothing, signal) =
+    (stands_for("rodent", "RAT"), as_written(""), Signal { words: "", side: :after })
+  recipe = each(
+    Recipe.as_written("rats"),
+    Recipe.changed(each(Change.reverse, Change.behead, Change.curtail), signal, rat),
+    Recipe.changed(each(Change.all), signal, nothing),
+    Recipe.joined(signal, rat, rat),
+    Recipe.wrapped(signal, rat, nothing, each(0, 3, 4)),
+  )
+
+  expect Piece.from_stand_in(SavedPiece { letters: "RAT".bytes, recipe }) is none
+  expect Piece.from_stand_in(rat.stand_in()) == rat
+}
