@@ -6,7 +6,7 @@ import ./lesson { Lesson }
 import ./piece { Letters }
 import ./progress { Progress }
 import ./second_look { Line }
-import ./setter { Setter }
+import ./setter { Setter, can_set }
 
 // What the tutor has to say about the learner's last move.
 pub type Feedback =
@@ -51,6 +51,10 @@ pub type App {
   claim has_one_reading(@attempt.clue)
   claim every _, attempt in @paused { has_one_reading(attempt.clue) }
 
+  // It's also one that the setter would set, so a restart doesn't drop it.
+  claim can_set(@attempt.clue)
+  claim every _, attempt in @paused { can_set(attempt.clue) }
+
   claim is_true_of(@feedback, @attempt)
   claim @paused.has(@lesson) == @is_second_look
 
@@ -74,8 +78,21 @@ pub fn App.new(seed: i128) -> App {
 }
 
 pub fn App.progress(self) -> Progress {
+  claim every lesson: Lesson {
+    if @attempt_at(lesson) is some(attempt) {
+      result.attempts.get(lesson) is some(saved) and saved.is_of(attempt)
+    }
+  }
+
   var attempts = Map<Lesson, SavedAttempt>()
-  for lesson, attempt in @paused { attempts[lesson] = attempt.saved() }
+  for lesson, attempt in @paused {
+    invariant every done, earlier in @paused {
+      if not _rest.has(done) { attempts.get(done) is some(saved) and saved.is_of(earlier) }
+    }
+
+    attempts[lesson] = attempt.saved()
+  }
+
   if not @is_second_look { attempts[@lesson] = @attempt.saved() }
   Progress {
     credit: @credit,
@@ -89,8 +106,25 @@ pub fn App.progress(self) -> Progress {
 
 // Starts at the menu. The seed only chooses the clues that are set from now on.
 pub fn App.restore(saved: Progress, seed: i128) -> App {
+  claim every lesson: Lesson {
+    every was: Attempt {
+      if saved.attempts.has(lesson) and saved.attempts[lesson].is_of(was) and can_set(was.clue) {
+        result.attempt_at(lesson) is some(now) and identical(now, was)
+      }
+    }
+  }
+
   var setter = Setter.restore(saved.answers, seed), paused = Map<Lesson, Attempt>()
   for lesson, kept in saved.attempts {
+    invariant every _, attempt in paused { has_one_reading(attempt.clue) and can_set(attempt.clue) }
+    invariant every done, earlier in saved.attempts {
+      every was: Attempt {
+        if not _rest.has(done) and earlier.is_of(was) and can_set(was.clue) {
+          paused.get(done) is some(now) and identical(now, was)
+        }
+      }
+    }
+
     if Attempt.restore(kept) is some(attempt) { paused[lesson] = attempt }
   }
 
@@ -106,6 +140,30 @@ pub fn App.restore(saved: Progress, seed: i128) -> App {
     line: Line.restore(saved.line),
     credit: saved.credit,
   }
+}
+
+// With the same stock, stopping and starting again keeps the credit, the clues and the line.
+pub fn restarted(app: App, seed: i128) -> App {
+  claim result.credit == app.credit and result.lesson == app.lesson
+  claim identical(result.explained, app.explained)
+  claim result.keeps_lessons_of(app)
+  claim identical(result.line, app.whole_line())
+
+  proof maps_go_by_entries()
+  saved = app.progress()
+  restored = App.restore(saved, seed)
+  prove every lesson: Lesson {
+    if app.attempt_at(lesson) is some(was) {
+      restored.attempt_at(lesson) is some(now) and identical(now, was)
+    }
+  } by {
+    if app.attempt_at(lesson) is some(was) {
+      prove can_set(was.clue)
+      prove saved.attempts.has(lesson) and saved.attempts[lesson].is_of(was)
+    }
+  }
+
+  restored
 }
 
 // Tries the draft as a piece.
@@ -220,6 +278,23 @@ pub fn App.ask_for_hint(edit self) {
 }
 
 fn App.count_if_finished(edit self) {
+  // A finished clue brings each of the others one closer, and joins them just if a piece of it was
+  // revealed.
+  spec was = old @line.clues
+  spec attempt = old @attempt
+  spec joins = attempt.is_all_solved() and not attempt.revealed.is_empty()
+  claim @line.clues.size == was.size + if joins { 1 } else { 0 }
+  claim every at in 0..was.size {
+    identical(@line.clues[at].attempt, was[at].attempt)
+      and @line.clues[at].wait == max(was[at].wait - if attempt.is_all_solved() { 1 } else { 0 }, 0)
+  }
+
+  claim if joins {
+    @line.clues[was.size].wait == 3 and @line.clues[was.size].attempt.is_another_look_at(attempt)
+  }
+
+  claim if @is_second_look { identical(@explained, old @explained) }
+
   if not @attempt.is_finished() { return }
   if not @is_second_look { @explained.increment(@lesson) }
   @line.count_finished_clue()
@@ -231,6 +306,7 @@ pub fn App.explained_count(self, lesson: Lesson) -> Int { @explained.get(lesson)
 // Each lesson carries on from where it was left.
 pub fn App.choose_lesson(edit self, lesson: Lesson) {
   claim @lesson == lesson and not @is_second_look
+  claim identical(@line, (old self).whole_line())
   claim @keeps_lessons_of(old self)
 
   if lesson == @lesson and not @is_second_look { return }
@@ -282,6 +358,13 @@ pub fn App.has_next_clue(self) -> Bool { not @is_second_look or @line.due_count(
 pub fn App.next_look(edit self) -> Bool {
   proved require @is_second_look
   claim @is_second_look == result
+
+  // A clue that's skipped goes to the back.
+  spec was = old @attempt
+  claim if not was.is_all_solved() {
+    @line.clues.last() is some(last) and last.wait == 3 and last.attempt.is_another_look_at(was)
+  }
+
   claim @keeps_lessons_of(old self)
 
   if @is_looking() { @line.join(@attempt) }
@@ -315,7 +398,7 @@ pub fn App.next_clue(edit self) {
 }
 
 fn App.start(edit self, take attempt: Attempt) {
-  proved require has_one_reading(attempt.clue)
+  proved require has_one_reading(attempt.clue) and can_set(attempt.clue)
 
   @attempt = attempt
   @feedback = :new_clue

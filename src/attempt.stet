@@ -172,17 +172,33 @@ fn has_hints_in_order(
   outlined: Set<Letters>,
   revealed: Set<Letters>,
 ) -> Bool {
-  wordplay.layers()
-    .filter(piece => outlined.has(piece.letters) or revealed.has(piece.letters))
-    .all(piece => {
-      layers = piece.layers()
-      layers[..layers.size - 1].all(
-        smaller => typed.has(smaller.letters) or revealed.has(smaller.letters)
-      )
-    })
+  claim result == every piece in wordplay.all_layers() {
+    if outlined.has(piece.letters) or revealed.has(piece.letters) {
+      every smaller in piece.all_smaller() {
+        typed.has(smaller.letters) or revealed.has(smaller.letters)
+      }
+    }
+  }
+
+  wordplay.layers().all(piece => {
+    is_hinted = outlined.has(piece.letters) or revealed.has(piece.letters)
+    not is_hinted
+      or piece.smaller().all(smaller => typed.has(smaller.letters) or revealed.has(smaller.letters))
+  })
+}
+
+pub spec fn SavedAttempt.is_of(self, attempt: Attempt) -> Bool {
+  @definition == attempt.clue.definition
+    and @wordplay == attempt.clue.wordplay
+    and identical(@typed, attempt.typed)
+    and identical(@outlined, attempt.outlined)
+    and identical(@revealed, attempt.revealed)
+    and identical(@earned_earlier, attempt.earned_earlier)
 }
 
 pub fn Attempt.saved(self) -> SavedAttempt {
+  claim result.is_of(self)
+
   SavedAttempt {
     definition: @clue.definition,
     wordplay: @clue.wordplay,
@@ -195,7 +211,12 @@ pub fn Attempt.saved(self) -> SavedAttempt {
 
 // Returns none if the stock or the barred words now rule its clue out.
 pub fn Attempt.restore(saved: SavedAttempt) -> Attempt? {
-  claim if result is some(attempt) { setter.can_set(attempt.clue) }
+  claim if result is some(attempt) { setter.can_set(attempt.clue) and saved.is_of(attempt) }
+
+  // Any other attempt comes back just as it was.
+  claim every was: Attempt {
+    if saved.is_of(was) and setter.can_set(was.clue) { result is some(now) and identical(now, was) }
+  }
 
   clue = try Clue.of(saved.wordplay.letters, saved.definition, saved.wordplay)
   if not setter.can_set(clue) { return none }

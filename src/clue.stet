@@ -30,6 +30,10 @@ spec fn has_distinct_letters(pieces: [Piece]) -> Bool {
 // Returns none if two of the pieces have the same letters, or if one is a barred word.
 pub fn Clue.of(answer: [u8], definition: Definition, take wordplay: Piece) -> Clue? {
   proved require wordplay.letters == answer
+  claim if result is some(made) { made.definition == definition and made.wordplay == wordplay }
+  claim (result is not none)
+    == (has_distinct_letters(wordplay.all_layers())
+      and every piece in wordplay.all_layers() { not stock.is_barred(piece.letters) })
 
   layers = wordplay.layers()
   if layers.any(layer => stock.is_barred(layer.letters)) { return none }

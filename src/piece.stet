@@ -135,6 +135,13 @@ pub fn Piece.layers(self) -> List<Piece> {
   }
 }
 
+pub fn Piece.smaller(self) -> List<Piece> {
+  claim result == @all_smaller()
+
+  layers = @layers()
+  copy layers[..layers.size - 1]
+}
+
 // The clue words that this piece explains, as `Side` lays them out.
 pub spec fn Piece.printed(self) -> [u8] {
   match @recipe {

@@ -1,6 +1,7 @@
 // The line of clues that beat the learner, and are waiting for a second look.
 import ./attempt { Attempt, SavedAttempt }
 import ./grammar { has_one_reading }
+import ./setter { can_set }
 
 pub const key: Char = '8'
 pub const title = "Second look"
@@ -13,13 +14,15 @@ pub type Wait = Int where 0 <= it <= clues_between_looks
 pub data Waiting { attempt: Attempt, wait: Wait }
 
 pub type Line { pub readonly clues: List<Waiting> = [] }
-  claim every waiting in @clues { has_one_reading(waiting.attempt.clue) }
+  claim every waiting in @clues {
+    has_one_reading(waiting.attempt.clue) and can_set(waiting.attempt.clue)
+  }
 
 pub fn Line.new() -> Line { Line {} }
 
 // Sends a clue to the back, with nothing on show.
 pub fn Line.join(edit self, attempt: Attempt) {
-  proved require has_one_reading(attempt.clue)
+  proved require has_one_reading(attempt.clue) and can_set(attempt.clue)
   claim has_joined(old @clues, attempt, @clues)
 
   @clues.push(Waiting { attempt: attempt.again(), wait: clues_between_looks })
@@ -60,7 +63,7 @@ pub fn Line.take_due(edit self) -> Attempt? {
 
 // Keeps a clue that was taken out, just as it is, so that it's the next to be taken.
 pub fn Line.put_back(edit self, take attempt: Attempt) {
-  proved require has_one_reading(attempt.clue)
+  proved require has_one_reading(attempt.clue) and can_set(attempt.clue)
 
   @clues.insert(0, Waiting { attempt, wait: 0 })
 }
@@ -72,15 +75,37 @@ pub fn Line.shortest_wait(self) -> Wait? { @clues.map(waiting => waiting.wait).m
 
 pub data SavedWaiting { attempt: SavedAttempt, wait: Wait }
 
+pub spec fn is_saved_as(line: Line, saved: [SavedWaiting]) -> Bool {
+  saved.size == line.clues.size and every at in 0..saved.size {
+    saved[at].attempt.is_of(line.clues[at].attempt) and saved[at].wait == line.clues[at].wait
+  }
+}
+
 pub fn Line.saved(self) -> List<SavedWaiting> {
+  claim is_saved_as(self, result)
+
   @clues.map(waiting => SavedWaiting { attempt: waiting.attempt.saved(), wait: waiting.wait })
 }
 
 // The clues that can still be set keep their order and their waits.
 pub fn Line.restore(saved: [SavedWaiting]) -> Line {
-  clues = saved.filter_map(waiting => {
-    Waiting { attempt: try Attempt.restore(waiting.attempt), wait: waiting.wait }
-  })
+  claim every was: Line {
+    if is_saved_as(was, saved) { identical(result, was) }
+  }
+
+  var clues = List<Waiting>()
+  for at, waiting in saved {
+    invariant every kept in clues {
+      has_one_reading(kept.attempt.clue) and can_set(kept.attempt.clue)
+    }
+
+    invariant every was: Line {
+      if is_saved_as(was, saved) { identical(clues, was.clues[..at]) }
+    }
+
+    attempt = Attempt.restore(waiting.attempt) else continue
+    clues.push(Waiting { attempt, wait: waiting.wait })
+  }
 
   Line { clues }
 }

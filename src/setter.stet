@@ -63,6 +63,13 @@ pub fn Setter.restore(saved: UsedAnswers, seed: i128) -> Setter {
 
   var setter = Setter { rng: random.new(seed), used_answers: saved.used }
   for lesson, reused in saved.reused {
+    invariant setter.used_answers == saved.used
+    invariant every other, answers in saved.reused {
+      if not _rest.has(other) and has_run_out(other, saved.used) {
+        setter.reused_answers.get(other) == answers
+      }
+    }
+
     if setter.choose(lesson, saved.used) is none { setter.reused_answers[lesson] = reused }
   }
 
