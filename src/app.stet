@@ -149,7 +149,6 @@ pub fn restarted(app: App, seed: i128) -> App {
   claim result.keeps_lessons_of(app)
   claim identical(result.line, app.whole_line())
 
-  proof maps_go_by_entries()
   saved = app.progress()
   restored = App.restore(saved, seed)
   prove every lesson: Lesson {

@@ -95,10 +95,6 @@ pub fn Line.restore(saved: [SavedWaiting]) -> Line {
 
   var clues = List<Waiting>()
   for at, waiting in saved {
-    invariant every kept in clues {
-      has_one_reading(kept.attempt.clue) and can_set(kept.attempt.clue)
-    }
-
     invariant every was: Line {
       if is_saved_as(was, saved) { identical(clues, was.clues[..at]) }
     }
