@@ -38,7 +38,7 @@ pub type App {
   // Second look's clues, apart from `attempt`. `whole_line` has that too.
   line: Line = Line.new(),
   pub readonly feedback: Feedback = :new_clue,
-  // The number of pieces that the learner has found, in all of their clues.
+  // The number of pieces that the learner has found, counting each once, in all of their clues.
   pub readonly credit: Int = 0,
   pub draft: Text = "",
   // The last save failed, or there's nowhere to save.
