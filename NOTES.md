@@ -1,11 +1,9 @@
 # Notes
 
 ## Open questions
-- A lesson that has started over can set a clue with the same words as an earlier one. Is that the
-  same clue? For now it's a new one, as it was before: its pieces earn credit, and it can have a
-  place of its own in Second look.
-- Is Second look a lesson, for "my last lesson highlighted"? For now it isn't, so a run starts on
-  the last of the seven that was opened.
+- Should a piece of a single letter have a first-letter step? That letter is the whole piece, so
+  showing it unsolved would break rule 4, and hand out its credit. For now it has none: its outline
+  offers to tell me, and the second ? reveals it.
 
 ## Rules that must always hold
 1. The wordplay makes exactly the letters of the answer.
@@ -27,11 +25,16 @@
 10. However often Second look brings a clue back, each of its pieces earns one credit at most.
 11. Every rule about clues and hints also holds for a clue that was saved or brought back.
 12. A file that can't be read, isn't whole progress or is in use by another tutor is left untouched.
+13. A letter that's shown is really the first letter of the piece that's outlined.
+14. Being shown a first letter doesn't change my credit, or which pieces are solved.
 
 ## Other rules
 - Typing the answer earns its credit like any piece. The clue ends only when every piece is solved.
-- Each piece that the learner types is one credit, even after a hint has outlined it. One whose
-  letters a hint has revealed earns none. Misses, hints and skips cost nothing.
+- Hints outline a piece, then show its first letter, and then reveal it. The letter stays until the
+  piece is solved, through other guesses, lessons and restarts, but not into another look.
+- Each piece that the learner types is one credit, even after its outline and its first letter. One
+  that a hint has revealed earns none. Misses, hints and skips cost nothing.
+- For Second look, a first letter counts as an outline does: as a hint, and not as being told.
 - Case doesn't matter in a guess, and nor do spaces or ASCII punctuation, though the ? key asks for
   a hint. A digit or a character outside ASCII makes it a miss. A guess with nothing left only
   clears the line.
@@ -47,10 +50,12 @@
   BEAR. Such a trim may be one step of a larger clue.
 - A lesson doesn't give an answer that has come up in any lesson until it has run out of unused
   ones. Then it goes through its answers again, and the other lessons carry on as they were.
+  The same words, set again, are a new clue, with its own credit and its own place in Second look.
 - Each lesson keeps its clue while the learner tries another, but not a half-typed guess. So does
   Second look, until its clue is finished. Nor is the tutor's last remark kept between runs.
 - A seed gives the same clues if they're asked for in the same order, from the same lessons and the
   same saved progress. Moving the menu's highlight changes nothing.
+- A run starts on the last of the seven lessons that was opened, and never on Second look.
 - While Second look is highlighted and no clue is due, the menu says why. Ctrl-N leaves a finished
   clue there, as Enter does. A piece that earned its credit on an earlier look is marked +0.
 - A saved clue is dropped if its answer, a cue, a signal or an anagram's word has left the stock, if
