@@ -1,4 +1,5 @@
 // These tests run the real main on a simulated machine, which can have several tutors at once.
+import codec
 import extra/tui
 import server/scenarios {
   HostProcess, becomes_true, main_host, read_file_bytes, start_command, write_file,
@@ -178,5 +179,53 @@ test "five runs with one seed skip 100 different answers" with scenarios {
     }
 
     expect answers.size == 100
+  })
+}
+
+// The tutor wrote these two files before hints had first letters. Don't make them again.
+// Seed 4392, after three skips in Joining, LET and one hint.
+const old_pill_game = """
+  Y3J5cHRpYyBwcm9ncmVzcwpz66M0hvwBCQ1zG2wopzHeOWDAWjFiwFoxhvsva0nYWNCAc8O02IKxe/7Lw00ZguRJPfbAp2ZA
+  grF7/svBp+1EYmlsbENUQUKCsXv+y8Gn7UVhbGxvd0NMRVRGVEFCTEVUYUNMRVRhQ1RBQmBgguRJPfbAp2ZEcGlsbILIBN8T
+  ZERMQUlSREJPQVRFQ1JBVEVGVEFCTEVUYGAB
+  """
+
+// Seed 4392, with four clues finished and "Left tune den" open in Second look. AIR and LAIR earned
+// credit on its first look, L is typed now, and AIR is outlined. Joining's clue has had three
+// hints.
+const old_second_look = """
+  Y3J5cHRpYyBwcm9ncmVzcwrmgxGzhvwBCQ1zG2wopzHeOaECjWSOxYb7L2tJ2FjQgHPDtNiCsXv+y8NNGYLkST32wKdmQIKx
+  e/7LwaftRGxlZnRBTIKxe/7LwaftRHR1bmVDQUlSRExBSVJhQUxhQ0FJUmBiQ0FJUkRMQUlSguRJPfbAp2ZDZGVuAMBaMWLA
+  WjGG+y9rSdhY0IBzw7TYgrF7/svDTRmC5Ek99sCnZkNhbmSCsXv+y8Gn7UlzdHJlZXRjYXJEVFJBTYKxe/7LwaftR3Bhcmtp
+  bmdBUEVUUkFNUGBiRFRSQU1BUGFEVFJBTWCC5Ek99sCnZkd2YWdyYW50gsgE3xNlRExBSVJEQk9BVEVDUkFURUZUQUJMRVRF
+  VFJBTVBgYsBaMQQM
+  """
+
+fn launch_on(file: Str) -> HostProcess {
+  write_file("mine", codec.from_base64(file) else panic("it's base64"))
+  launch("--progress mine")
+}
+
+test "an older tutor's file opens with its credit, pieces and outline" with scenarios {
+  scenarios.run(main.main, autostart: false, () => {
+    tutor = launch_on(old_pill_game)
+    expect screen(tutor).contains("Credit 1")
+    shown = press(tutor, "1")
+    expect shown.contains("┆ Bill ┆ │ allow │ pill (6)") and shown.contains("╰ ??? ┄╯")
+    expect shown.contains("╰─ LET ─╯") and shown.contains("1 of 3 pieces")
+  })
+}
+
+test "an older tutor's file keeps its counts, its reveals and Second look" with scenarios {
+  scenarios.run(main.main, autostart: false, () => {
+    tutor = launch_on(old_second_look)
+    expect ["Credit 12", "✓ 4", "1 waiting, 1 due"].all(text => screen(tutor).contains(text))
+    shown = press(tutor, "1")
+    expect shown.contains("1 of 3 pieces") and shown.count(" hint  │") == 2
+
+    _ = press(tutor, "\x1b")
+    expect press(tutor, "8").contains("│ Left │ ┆ tune ┆ den (4)")
+    finished = press(tutor, "air\rlair\r")
+    expect finished.contains("Explained!") and finished.contains("Credit 12")
   })
 }
