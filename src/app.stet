@@ -67,7 +67,8 @@ pub spec fn is_true_of(feedback: Feedback, attempt: Attempt) -> Bool {
     :not_a_piece(letters) => not attempt.has_piece(letters)
     :hinted(hint) => attempt.clue.wordplay.all_layers().has(hint.piece)
       and attempt.outlined.has(hint.piece.letters)
-      and (not hint.is_revealed or attempt.revealed.has(hint.piece.letters))
+      and (hint.help is not :first_letter or attempt.started.has(hint.piece.letters))
+      and (hint.help is not :whole_piece or attempt.revealed.has(hint.piece.letters))
   }
 }
 
@@ -185,6 +186,7 @@ pub fn App.submit(edit self) {
 
   claim @attempt.clue == was.clue
     and @attempt.outlined == was.outlined
+    and @attempt.started == was.started
     and @attempt.revealed == was.revealed
     and @attempt.earned_earlier == was.earned_earlier
 
@@ -265,6 +267,7 @@ pub fn App.ask_for_hint(edit self) {
   claim every letters: Letters {
     (@feedback is :hinted(hint) and hint.piece.letters == letters)
       or (@attempt.outlined.has(letters) == was.outlined.has(letters)
+        and @attempt.started.has(letters) == was.started.has(letters)
         and @attempt.revealed.has(letters) == was.revealed.has(letters))
   }
 

@@ -7,8 +7,9 @@ pub type Attempt {
   pub readonly clue: Clue,
   // The pieces that the learner found. Each earns one credit, unless it did on an earlier look.
   pub readonly typed: Set<Letters> = Set(),
-  // The pieces whose words and device a hint has shown, and those whose letters one has too.
+  // The pieces of which a hint has shown the words and device, the first letter, and every letter.
   pub readonly outlined: Set<Letters> = Set(),
+  pub readonly started: Set<Letters> = Set(),
   pub readonly revealed: Set<Letters> = Set(),
   // The pieces that earned their credit on earlier looks at this clue.
   pub readonly earned_earlier: Set<Letters> = Set(),
@@ -22,10 +23,15 @@ pub type Attempt {
     }
   }
 
+  // A first letter is only shown in an outline, and is never the whole of its piece.
+  claim every letters in @started { @outlined.has(letters) and letters.size > 1 }
+
 pub type Verdict = credited(Piece) | found_again | already_solved | not_a_piece
 
-// The first hint on a piece outlines it, and the second reveals its letters.
-pub data Hint { piece: Piece, is_revealed: Bool }
+// What the hints on a piece show, in order.
+pub type Help = outline | first_letter | whole_piece
+
+pub data Hint { piece: Piece, help: Help }
 
 pub fn Attempt.new(take clue: Clue) -> Attempt { Attempt { clue } }
 
@@ -44,7 +50,7 @@ pub spec fn Attempt.is_another_look_at(self, earlier: Attempt) -> Bool {
 }
 
 pub spec fn Attempt.is_blank(self) -> Bool {
-  @typed.is_empty() and @outlined.is_empty() and @revealed.is_empty()
+  @typed.is_empty() and @outlined.is_empty() and @started.is_empty() and @revealed.is_empty()
 }
 
 pub spec fn Attempt.has_earned(self, letters: Letters) -> Bool {
@@ -128,6 +134,16 @@ fn Attempt.next_step(self, whole: Piece) -> Piece? {
   if inner is not none or @is_solved(whole) { inner } else { whole }
 }
 
+// A piece of a single letter has no first-letter step, which would give all of it away.
+pub fn Attempt.next_help(self, piece: Piece) -> Help {
+  if not @outlined.has(piece.letters) { return :outline }
+  if piece.letters.size > 1 and not @started.has(piece.letters) {
+    :first_letter
+  } else {
+    :whole_piece
+  }
+}
+
 pub fn Attempt.hint(edit self) -> Hint? {
   // There's a hint until the clue is finished.
   claim (result is none) == (old self).is_all_solved()
@@ -140,20 +156,41 @@ pub fn Attempt.hint(edit self) -> Hint? {
   }
 
   // It shows something new of that piece and nothing of any other, and it costs no credit.
-  claim if result is some(hint) { hint.is_revealed == (old @outlined).has(hint.piece.letters) }
+  claim if result is some(hint) {
+    spec letters = hint.piece.letters
+    spec lacks_first_letter = letters.size > 1 and not (old @started).has(letters)
+    match hint.help {
+      :outline => not (old @outlined).has(letters)
+      :first_letter => (old @outlined).has(letters) and lacks_first_letter
+      :whole_piece => (old @outlined).has(letters) and not lacks_first_letter
+    }
+  }
+
   claim every letters: Letters {
     spec is_hinted = result is some(hint) and hint.piece.letters == letters
     @outlined.has(letters) == ((old @outlined).has(letters) or is_hinted)
+      and @started.has(letters)
+        == ((old @started).has(letters) or (is_hinted and result?.help == :first_letter))
       and @revealed.has(letters)
-        == ((old @revealed).has(letters) or (is_hinted and (old @outlined).has(letters)))
+        == ((old @revealed).has(letters) or (is_hinted and result?.help == :whole_piece))
   }
 
-  claim identical(self, Attempt { ..old self, outlined: @outlined, revealed: @revealed })
+  claim identical(self, Attempt {
+    ..old self,
+    outlined: @outlined,
+    started: @started,
+    revealed: @revealed,
+  })
 
   piece = try @next_step(@clue.wordplay)
-  is_revealed = @outlined.has(piece.letters)
-  if is_revealed { @revealed.add(piece.letters) } else { @outlined.add(piece.letters) }
-  Hint { piece, is_revealed }
+  help = @next_help(piece)
+  match help {
+    :outline => @outlined.add(piece.letters)
+    :first_letter => @started.add(piece.letters)
+    :whole_piece => @revealed.add(piece.letters)
+  }
+
+  Hint { piece, help }
 }
 
 // An attempt whose clue may no longer be one that the tutor would set.
@@ -162,9 +199,12 @@ pub data SavedAttempt {
   wordplay: Piece,
   typed: Set<Letters>,
   outlined: Set<Letters>,
+  started: Set<Letters> = Set(),  // Older files don't have this.
   revealed: Set<Letters>,
   earned_earlier: Set<Letters>,
-} where has_hints_in_order(wordplay, typed, outlined, revealed)
+}
+  where has_hints_in_order(wordplay, typed, outlined, revealed)
+    and started.all(letters => outlined.has(letters) and letters.size > 1)
 
 fn has_hints_in_order(
   wordplay: Piece,
@@ -192,6 +232,7 @@ pub spec fn SavedAttempt.is_of(self, attempt: Attempt) -> Bool {
     and @wordplay == attempt.clue.wordplay
     and identical(@typed, attempt.typed)
     and identical(@outlined, attempt.outlined)
+    and identical(@started, attempt.started)
     and identical(@revealed, attempt.revealed)
     and identical(@earned_earlier, attempt.earned_earlier)
 }
@@ -204,6 +245,7 @@ pub fn Attempt.saved(self) -> SavedAttempt {
     wordplay: @clue.wordplay,
     typed: @typed,
     outlined: @outlined,
+    started: @started,
     revealed: @revealed,
     earned_earlier: @earned_earlier,
   }
@@ -224,6 +266,7 @@ pub fn Attempt.restore(saved: SavedAttempt) -> Attempt? {
     clue,
     typed: saved.typed,
     outlined: saved.outlined,
+    started: saved.started,
     revealed: saved.revealed,
     earned_earlier: saved.earned_earlier,
   }

@@ -23,19 +23,24 @@ test "a wrong or repeated guess changes nothing" {
   expect attempt.credit() == 1
 }
 
-// Asks for hints until there are none. An outline is in lower case.
+// Asks for hints until there are none. An outline is in lower case, and a first letter has a dash.
 fn Attempt.all_hints(edit self) -> Text {
   var shown = List<Text>()
   while @hint() is some(hint) {
-    shown.push(if hint.is_revealed { hint.piece.text() } else { hint.piece.text().lower_ascii() })
+    text = hint.piece.text()
+    shown.push(match hint.help {
+      :outline => text.lower_ascii()
+      :first_letter => "{text.first_bytes(1)}-"
+      :whole_piece => text
+    })
   }
 
   shown.join(" ")
 }
 
-test "hints outline and then reveal each piece, from the inside out, for no credit" {
+test "hints outline, start and then reveal each piece, from the inside out, for no credit" {
   var attempt = Attempt.new(start_clue())
-  expect attempt.all_hints() == "st ST rat RAT tar TAR start START"
+  expect attempt.all_hints() == "st S- ST rat R- RAT tar T- TAR start S- START"
   expect attempt.is_finished() and attempt.credit() == 0
   expect attempt.try_word("RAT") is :already_solved
 }
@@ -44,25 +49,26 @@ test "hints go back for a small piece that the learner skipped" {
   var attempt = Attempt.new(start_clue())
   _ = attempt.try_word("ST")
   _ = attempt.try_word("TAR")
-  expect attempt.all_hints() == "rat RAT start START"
+  expect attempt.all_hints() == "rat R- RAT start S- START"
 }
 
-test "a piece that's only outlined still earns credit" {
-  var attempt = Attempt.new(start_clue())
-  _ = attempt.hint()
+test "a piece that's only outlined or started still earns credit" {
+  var attempt = start_after(each("?", "? ?"))
   expect attempt.try_word("ST") is :credited(_)
-  expect attempt.all_hints() == "rat RAT tar TAR start START"
+  expect attempt.all_hints() == "rat R- RAT tar T- TAR start S- START"
 }
 
 test "another look starts with nothing on show" {
-  var attempt = start_after("TAR ? ? ? /")
-  expect attempt.credit() == 0 and attempt.all_hints() == "st ST rat RAT tar TAR start START"
+  var attempt = start_after(each("TAR ? ? ? ? /", "TAR ? ? ? ? ? /"))
+  expect attempt.credit() == 0
+    and attempt.all_hints() == "st S- ST rat R- RAT tar T- TAR start S- START"
 }
 
 test "a piece earns credit on just one look, however long ago" {
-  var attempt = start_after(each("TAR ? ? /", "TAR ? ? / /", "TAR / ? ? ? ? ? ? /", "TAR / TAR /"))
+  var attempt =
+    start_after(each("TAR ? ? ? /", "TAR ? ? ? / /", "TAR / ? ? ? ? ? ? ? ? ? /", "TAR / TAR /"))
   expect attempt.try_word("TAR") is :found_again and attempt.credit() == 0
   expect attempt.try_word("TAR") is :already_solved
   expect attempt.try_word("ST") is :credited(_) and attempt.credit() == 1
-  expect attempt.all_hints() == "rat RAT start START"
+  expect attempt.all_hints() == "rat R- RAT start S- START"
 }

@@ -85,7 +85,13 @@ test "each box holds just its piece's words" (seed: Int, lesson: Lesson, moves: 
   for layer in layers {
     is_solved = attempt.typed.has(layer.letters) or attempt.revealed.has(layer.letters)
     if not is_solved and not attempt.outlined.has(layer.letters) { continue }
-    label = if is_solved { layer.text() } else { "?".repeat(layer.letters.size) }
+    known = if attempt.started.has(layer.letters) { 1 } else { 0 }
+    label = if is_solved {
+      layer.text()
+    } else {
+      layer.text()[..known].pad_end(layer.letters.size, '?')
+    }
+
     expected.push("{label}: {layer.wording().lower_ascii()}")
     if layer.letters == attempt.clue.answer {
       expected.push("{label}: {attempt.clue.definition.words.lower_ascii()}")

@@ -9,7 +9,7 @@ fn sample() -> Progress {
   var app = App.new(4392)
   app.choose_lesson(:wrapping)
   app.choose_lesson(:joining)
-  for _ in 0..6 { app.ask_for_hint() }
+  while not app.attempt.is_finished() { app.ask_for_hint() }
   app.next_clue()
   app.ask_for_hint()
   app.next_clue()

@@ -66,16 +66,23 @@ fn has_phrase(clue: Clue, phrase: Str) -> Bool {
 }
 
 fn about_hint(hint: Hint, attempt: Attempt) -> List<Run> {
-  proved require working.is_shown(attempt, hint.piece)
+  proved require app.is_true_of(:hinted(hint), attempt)
 
-  if hint.is_revealed {
-    return remark(:cyan, "Hint:", "that piece is {hint.piece.text()}.")
+  match hint.help {
+    :outline => {
+      size = hint.piece.letters.size.with_noun("letter", "letters")
+      has_letter_next = attempt.next_help(hint.piece) is :first_letter
+      offer = if has_letter_next { "for its first letter" } else { "to be told" }
+      remark(:cyan, "Hint:", "try ")
+        + working.explanation(attempt, hint.piece)
+        + [Run { text: " ({size}). Press ? again {offer}." }]
+    }
+    :first_letter => {
+      letter = working.first_letter(attempt, hint.piece)
+      remark(:cyan, "Hint:", "that piece starts with {letter}. Press ? again to be told.")
+    }
+    :whole_piece => remark(:cyan, "Hint:", "that piece is {hint.piece.text()}.")
   }
-
-  size = hint.piece.letters.size.with_noun("letter", "letters")
-  remark(:cyan, "Hint:", "try ")
-    + working.explanation(attempt, hint.piece)
-    + [Run { text: " ({size}). Press ? again to be told." }]
 }
 
 fn remark(color: Color, opening: Str, rest: Str) -> List<Run> {

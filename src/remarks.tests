@@ -11,7 +11,7 @@ test "another meaning of a cue is a good thought" {
 }
 
 test "a finished clue is summed up with its definition" {
-  expect said(:new_clue, "START TAR ? ? RAT")
+  expect said(:new_clue, "START TAR ? ? ? RAT")
     == "Explained! “Begin” defines START. You found 3 of the 4 pieces yourself."
 }
 

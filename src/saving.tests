@@ -117,7 +117,7 @@ test "progress is kept in the home folder, unless there's only a seed" with scen
 
     scenarios.remove_file(home_file)
     first = launch("")
-    expect press(first, "4" + "?".repeat(12)).contains("Explained!")
+    expect press(first, "4" + "?".repeat(18)).contains("Explained!")
     stop(first)
     expect press(launch(""), "\r").contains("Explained!")
   })

@@ -8,6 +8,9 @@ const escape = "\x1b"
 const down = "\x1b[B"
 const up = "\x1b[A"
 
+// Enough hints to finish any clue, at three for each of six pieces.
+const every_hint: Text = "?".repeat(18)
+
 type Play { app: App, session: ui.Session }
 
 fn Play.new(seed: Int = 4392, size: (Int, Int) = (80, 24)) -> Play {
@@ -101,7 +104,7 @@ test "a small window still has the clue and the working" {
 test "a screen of any size can be drawn" (columns: u8, rows: u8, hints: u8) {
   var play = Play.new(size: (Int(columns), Int(rows)))
   _ = play.press("")
-  _ = play.press("\r" + "?".repeat(Int(hints) % 7))
+  _ = play.press("\r" + "?".repeat(Int(hints) % 9))
   _ = play.press("\t")
 }
 
@@ -124,7 +127,7 @@ test "a lesson is chosen by its number or by the arrows" {
 test "each lesson sets the wordplay that it's named for" (seed: Int, lesson: Lesson) {
   var play = Play.new(seed)
   for keys in ["{lesson.key}", "\r"] {
-    screen = play.press(keys + "?".repeat(12))
+    screen = play.press(keys + every_hint)
 
     // Each layer of boxes has a row for its top edges, as do the cues and the working.
     layers = screen.lines().count(line => line.contains("╭")) - 2
@@ -169,7 +172,7 @@ test "a lesson keeps its clue while another is tried" {
 
 test "a finished clue is counted once" {
   var play = Play.new()
-  _ = play.press("\r{each("lair\rair\rl\r", "??????", "lair\r????")}??{escape}")
+  _ = play.press("\r{each("lair\rair\rl\r", "????????", "lair\r?????")}??{escape}")
   expect play.press("\r{escape}").contains("✓ 1")
 }
 
@@ -206,7 +209,7 @@ test "a short window keeps the diagram, and drops the working" {
 
 test "a terminal of 80 by 24 has room for the diagram and the working" (seed: Int, lesson: Lesson) {
   var play = Play.new(seed)
-  screen = play.press("{lesson.key}" + "?".repeat(12))
+  screen = play.press("{lesson.key}" + every_hint)
   expect screen.contains("Explained!") and screen.contains("definition")
   expect screen.count(" hint  │") == play.app.attempt.clue.wordplay.layers().size
   expect not screen.contains("…")
@@ -221,44 +224,72 @@ fn spelled_out(screen: Str) -> List<Text> {
   words.filter(word => word != "" and word == word.upper_ascii()).map(word => copy word)
 }
 
+// What the learner should have on one clue, in plain words.
+data Sheet {
+  pieces: List<Text>,
+  solved: Set<Text> = Set(),
+  outlined: Set<Text> = Set(),
+  started: Set<Text> = Set(),
+}
+
+fn Play.new_sheet(self) -> Sheet {
+  Sheet { pieces: @app.attempt.clue.wordplay.layers().map(piece => piece.text()) }
+}
+
+// Returns true if this hint reveals a piece.
+fn Sheet.hint(edit self) -> Bool {
+  next = copy (@pieces.first_where(piece => not @solved.has(piece)) else panic("it's unfinished"))
+  if @outlined.add(next) { return false }
+  if next.size > 1 and @started.add(next) { return false }
+  @solved.add(next)
+}
+
+// The screen has the sheet's solved pieces, its first letter, and no more of any piece.
+fn Sheet.expect_on(self, screen: Str) {
+  // The key bar has an N, in Ctrl-N.
+  var rest = screen.replace("Ctrl-N", "")
+  for piece in @pieces {
+    if @solved.has(piece) or not @outlined.has(piece) { continue }
+    known = piece.first_bytes(if @started.has(piece) { 1 } else { 0 })
+    label = known.pad_end(piece.size, '?')
+    expect screen.contains("│ {label.pad_end(10)}")
+    if known != "" {
+      rest = rest.replace(label, "").replace("piece starts with {known}.", "")
+    }
+  }
+
+  expect not rest.contains("piece starts with")
+  expect rest.split('?').all(part => part.bytes.last() is not some('A'..='Z'))
+  spelled = spelled_out(rest)
+  for piece in @pieces { expect spelled.has(piece) == @solved.has(piece) }
+}
+
 test "the screen spells just the pieces that are solved" (seed: Int, lesson: Lesson, moves: Moves) {
-  var play = Play.new(seed), typed = Set<Text>(), told = Set<Text>()
+  var play = Play.new(seed), credit = 0
   _ = play.press("{lesson.key}")
-  clue = copy play.app.attempt.clue
-  pieces = clue.wordplay.layers().map(piece => piece.text())
+  var sheet = play.new_sheet()
   for move in moves {
-    if typed.size + told.size == pieces.size { break }
+    if sheet.solved.size == sheet.pieces.size { break }
     screen = match move {
-      :hint => play.press("?")
+      :hint => {
+        _ = sheet.hint()
+        play.press("?")
+      }
       :miss => play.press("q1\r")
       :type_piece(at) => {
-        piece = pieces[at % pieces.size]
-        if not told.has(piece) { typed.add(piece) }
+        piece = sheet.pieces[at % sheet.pieces.size]
+        if sheet.solved.add(piece) { credit += 1 }
         play.press("{piece.lower_ascii()}\r")
       }
     }
 
-    if play.app.feedback is :hinted(hint) and hint.is_revealed { told.add(hint.piece.text()) }
-
-    // The key bar has an N, in Ctrl-N.
-    spelled = spelled_out(screen.replace("Ctrl-N", ""))
-    for piece in pieces {
-      expect spelled.has(piece) == (typed.has(piece) or told.has(piece))
-    }
-
-    expect screen.contains("Credit {typed.size}")
+    sheet.expect_on(screen)
+    expect screen.contains("Credit {credit}")
   }
 }
 
 type Step = hint | type_piece(u8) | miss | skip | crib | change_lesson(Lesson)
 type Steps = List<Step> where it.size <= 24
-
-// What the learner should have on one clue, in plain words.
-data Sheet { pieces: List<Text>, solved: Set<Text> = Set(), outlined: Set<Text> = Set() }
-
-fn Play.new_sheet(self) -> Sheet {
-  Sheet { pieces: @app.attempt.clue.wordplay.layers().map(piece => piece.text()) }
-}
 
 test "keys agree with a plain score sheet, across clues and lessons" (seed: Int, steps: Steps) {
   set_time_limit(120s)
@@ -270,9 +301,7 @@ test "keys agree with a plain score sheet, across clues and lessons" (seed: Int,
     match step {
       :hint => {
         _ = play.press("?")
-        next = sheet.pieces.first_where(piece => not sheet.solved.has(piece))
-          else panic("it's unfinished")
-        if sheet.outlined.has(next) { sheet.solved.add(next) } else { sheet.outlined.add(next) }
+        _ = sheet.hint()
       }
       :type_piece(at) => {
         piece = sheet.pieces[at % sheet.pieces.size]
@@ -298,8 +327,7 @@ test "keys agree with a plain score sheet, across clues and lessons" (seed: Int,
     expect screen.contains("Credit {credit} ") or screen.contains("Credit {credit}\n")
     expect screen.contains(" {sheet.solved.size} of {sheet.pieces.size} pieces")
     expect not screen.contains("…")
-    spelled = spelled_out(screen.replace("Ctrl-N", ""))
-    expect sheet.pieces.all(piece => spelled.has(piece) == sheet.solved.has(piece))
+    sheet.expect_on(screen)
 
     if sheet.solved.size == sheet.pieces.size {
       _ = play.press("\r")
@@ -356,7 +384,7 @@ test "a skip after a hint joins the line, but outlines alone or a plain skip don
 test "clues that are finished with hints, in any lesson, count toward the wait" {
   var play = Play.new()
   _ = play.press("1?{ctrl_n}")
-  for key in ["2", "5", "7"] { _ = play.at_menu(key + "?".repeat(12)) }
+  for key in ["2", "5", "7"] { _ = play.at_menu(key + every_hint) }
   expect play.at_menu().contains("4 waiting, 1 due")
 }
 
@@ -383,7 +411,7 @@ test "only a new piece earns credit, and a clue that's finished unaided leaves t
   expect screen.contains("AIR earned its credit on an earlier look.")
   expect play.press("l\r").contains("Credit 12")
 
-  screen = play.press("{each("", "?")}lair\r")
+  screen = play.press("{each("", "?", "??")}lair\r")
   expect screen.contains("Explained!") and screen.contains("Credit 12")
   expect screen.contains("earlier look.") and screen.contains("Press Enter for the lessons")
 
@@ -396,11 +424,11 @@ test "only a new piece earns credit, and a clue that's finished unaided leaves t
 test "a second look that's skipped or has a piece revealed waits for three more clues" {
   var play = with_lair_due()
   expect play.press("8l\r").contains("Credit 12")
-  _ = play.press(each("??lair\r", "??lair\r\r", "??lair\r{ctrl_n}", ctrl_n))
+  _ = play.press(each("???lair\r", "???lair\r\r", "???lair\r{ctrl_n}", ctrl_n))
   screen = play.at_menu("8")
   expect screen.contains("1 waiting, 0 due") and screen.contains("Finish 3 more clues")
 
-  _ = play.press("1" + "\r??????".repeat(3))
+  _ = play.press("1" + "\r{every_hint}".repeat(3))
   expect play.at_menu("8").contains("0 of 3 pieces")
   expect play.press("l\rair\rlair\r").contains("Explained!") and play.app.credit == 12
   expect play.at_menu().contains("3 waiting, 1 due")
@@ -418,7 +446,7 @@ test "Second look keeps its clue while a lesson is tried, and it's still waiting
 
 test "Second look goes through its due clues in order, and a finished one counts toward a wait" {
   var play = Play.new()
-  _ = play.press("1" + "?{ctrl_n}".repeat(2) + "{crate}\r{tablet}\r??????")
+  _ = play.press("1" + "?{ctrl_n}".repeat(2) + "{crate}\r{tablet}\r{every_hint}")
   expect play.at_menu().contains("3 waiting, 2 due")
   expect play.press("8l\rair\rlair\r").contains("Press Enter for another clue")
   expect play.press("\r").contains("Vessel bishop cereal (4)")
@@ -431,7 +459,7 @@ test "the remark has room to say why the last piece earned nothing" (seed: Int, 
   _ = play.press("{lesson.key}")
   guesses = play.app.attempt.clue.wordplay.layers().reversed().map(piece => "{piece.text()}\r")
   _ = play.press("{guesses[0]}?{ctrl_n}")
-  _ = play.at_menu("1" + "??????\r".repeat(3))
+  _ = play.at_menu("1" + "{every_hint}\r".repeat(3))
   screen = play.at_menu("8" + guesses.reversed().join(""))
   expect screen.contains("Explained!") and screen.contains("look.") and not screen.contains("…")
 }
@@ -447,7 +475,7 @@ fn Play.restart(edit self, seed: Int = 1) -> Text {
 test "a restart begins at the last lesson that was opened, and keeps each lesson's clue" {
   var play = Play.new()
   joining = play.press("1air\r?")
-  wrapping = play.at_menu("3???")
+  wrapping = play.at_menu("3{each("????", "?????")}")
   _ = play.at_menu(down)
   _ = play.restart()
   expect play.app.screen is :lessons and play.app.highlighted == :lesson(:wrapping)
@@ -478,7 +506,7 @@ test "a restart keeps the clue that's open in Second look" {
 
 test "a clue that's brought back again after a restart earns nothing twice" {
   var play = with_lair_due()
-  expect play.press("8l\r??lair\r").contains("Credit 12")
+  expect play.press("8l\r???lair\r").contains("Credit 12")
   expect play.at_menu().contains("1 waiting, 0 due")
   _ = play.restart()
   _ = play.press("3")
@@ -525,15 +553,12 @@ fn Model.send_to_back(edit self, card: Card) {
 
 // Makes a move on the screen and on the card, unless the card is finished.
 fn Model.play_move(edit self, edit play: Play, edit card: Card, move: Move) {
-  next = card.sheet.pieces.first_where(piece => not card.sheet.solved.has(piece)) else return
+  if card.is_finished() { return }
   match move {
     :miss => _ = play.press("q1\r")
     :hint => {
       _ = play.press("?")
-      if not card.sheet.outlined.add(next) {
-        card.has_reveal = true
-        card.sheet.solved.add(next)
-      }
+      if card.sheet.hint() { card.has_reveal = true }
     }
     :type_piece(at) => {
       piece = card.sheet.pieces[at % card.sheet.pieces.size]
@@ -565,11 +590,10 @@ fn Model.visit(edit self, edit play: Play, visit: Visit) {
   screen = play.press("")
   expect play.app.attempt.clue.text() == card.text
   expect play.app.attempt.outlined.size == card.sheet.outlined.size
-  spelled = spelled_out(screen.replace("Ctrl-N", ""))
-  expect card.sheet.pieces.all(piece => spelled.has(piece) == card.sheet.solved.has(piece))
+  card.sheet.expect_on(screen)
 
   for move in visit.moves { @play_move(edit play, edit card, move) }
-  for at in 0..12 {
+  for at in 0..every_hint.size {
     if visit.parting is :type_the_rest { @play_move(edit play, edit card, :type_piece(u8(at))) }
     if visit.parting is :be_told_the_rest { @play_move(edit play, edit card, :hint) }
   }

@@ -26,14 +26,23 @@ pub fn color(attempt: Attempt, piece: Piece) -> Color {
   piece_colors[at % piece_colors.size]
 }
 
-// A piece's letters, or a question mark for each. The letters of a join or a wrap keep the colors
-// of the solved pieces that they came from.
+// A piece's letters, or a question mark for each that's still hidden. The letters of a join or a
+// wrap keep the colors of the solved pieces that they came from.
 pub fn spelling(attempt: Attempt, piece: Piece) -> List<Run> {
   proved require is_shown(attempt, piece)
-  claim if not attempt.is_solved(piece) {
+  spec is_started = attempt.started.has(piece.letters)
+  claim if not attempt.is_solved(piece) and not is_started {
     result.size == 1
       and result[0].text.size == piece.letters.size
       and every byte in result[0].text.bytes { byte == '?' }
+  }
+
+  claim if not attempt.is_solved(piece) and is_started and is_capitals(piece.letters) {
+    result.size == 1
+      and result[0].text.size == piece.letters.size
+      and every at, byte in result[0].text.bytes {
+        byte == if at == 0 { piece.letters[0] } else { '?' }
+      }
   }
 
   claim if attempt.is_solved(piece) and is_capitals(piece.letters) {
@@ -41,12 +50,20 @@ pub fn spelling(attempt: Attempt, piece: Piece) -> List<Run> {
   }
 
   if not attempt.is_solved(piece) {
-    return [colored("?".repeat(piece.letters.size), attempt, piece)]
+    known = if attempt.started.has(piece.letters) { first_letter(attempt, piece) } else { "" }
+    return [colored(known + "?".repeat(piece.letters.size - known.size), attempt, piece)]
   }
 
   segments(piece).map(((letters, source)) => {
     colored(letters.utf8_lossy(), attempt, if attempt.is_solved(source) { source } else { piece })
   })
+}
+
+pub fn first_letter(attempt: Attempt, piece: Piece) -> Text {
+  proved require attempt.started.has(piece.letters)
+  claim if is_capitals(piece.letters) { result.bytes == [piece.letters[0]] }
+
+  piece.letters[..1].utf8_lossy()
 }
 
 // A piece's letters in order, each stretch with the piece that it came from.

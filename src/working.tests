@@ -26,6 +26,10 @@ test "an outline hides its letters" {
   expect lines_after("ST RAT ?")[2] == "???: RAT backward, because of “turned”"
 }
 
+test "a second hint shows its first letter, and no other" {
+  expect lines_after("ST RAT ? ?")[2] == "T??: RAT backward, because of “turned”"
+}
+
 fn answer_colors(moves: Str) -> List<Color> {
   spelling(start_after(moves), start_wordplay()).map(run => run.style.color)
 }

@@ -46,7 +46,7 @@ fn play_and_quit(child: exec.Child, terminal: net.Conn, edit screen: tui.Pane) {
   wait_for(terminal, edit screen, "0 of 3 pieces")
   terminal.add("qq\r".bytes)
   wait_for(terminal, edit screen, "QQ isn't a piece")
-  terminal.add("??????".bytes)
+  terminal.add("?????????".bytes)
   wait_for(terminal, edit screen, " definition ")
   wait_for(terminal, edit screen, "Explained!")
   terminal.add("\x1b".bytes)
@@ -61,7 +61,7 @@ fn play_and_quit(child: exec.Child, terminal: net.Conn, edit screen: tui.Pane) {
 fn play_and_be_killed(child: exec.Child, terminal: net.Conn, edit screen: tui.Pane) {
   wait_for(terminal, edit screen, "1 waiting, 0 due")
   with_tutor(be_refused)
-  terminal.add("\r\r??????\r?\x0e\x1b".bytes)
+  terminal.add("\r\r?????????\r?\x0e\x1b".bytes)
   wait_for(terminal, edit screen, "3 waiting, 0 due")
   if Exec.signal(child, :kill, false) is not :done { panic("it couldn't be killed") }
   _ = exec.wait_for_end(child)
