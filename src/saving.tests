@@ -57,6 +57,27 @@ test "a tutor that's killed has saved every move, but not a half-typed guess" wi
   })
 }
 
+test "a first letter stays through other lessons and a kill" with scenarios {
+  scenarios.run(main.main, autostart: false, () => {
+    first = launch(fresh)
+    for keys in ["1\x0e\x0e\x0eta??\rt\rtablet\rlet\r", "\x1b", "2", "\x1b"] {
+      _ = press(first, keys)
+    }
+
+    expect press(first, "1").contains("╰ T?? ┄╯")
+    first.signal(:kill)
+    _ = first.wait_for_exit(1s)
+
+    second = launch("--progress mine")
+    expect press(second, "1").contains("╰ T?? ┄╯")
+    shown = press(second, "?")
+    expect shown.contains("╰ TAB ─╯")
+      and shown.contains("Explained!")
+      and shown.contains("Credit 2")
+    expect press(second, "\x1b").contains("1 waiting")
+  })
+}
+
 test "a file that isn't whole progress is refused, and left as it was" with scenarios {
   scenarios.run(main.main, autostart: false, () => {
     stop(launch(fresh))
@@ -213,6 +234,7 @@ test "an older tutor's file opens with its credit, pieces and outline" with scen
     shown = press(tutor, "1")
     expect shown.contains("┆ Bill ┆ │ allow │ pill (6)") and shown.contains("╰ ??? ┄╯")
     expect shown.contains("╰─ LET ─╯") and shown.contains("1 of 3 pieces")
+    expect press(tutor, "?").contains("╰ T?? ┄╯")
   })
 }
 
