@@ -3,7 +3,7 @@ import ./attempt { Attempt, Hint, SavedAttempt }
 import ./clue
 import ./grammar { Reading, has_one_reading, is_capitals, is_reading }
 import ./lesson { Lesson }
-import ./piece { Letters }
+import ./piece { Letters, Piece }
 import ./progress { Progress }
 import ./second_look { Line }
 import ./setter { Setter, can_set }
@@ -273,6 +273,17 @@ pub fn App.ask_for_hint(edit self) {
 
   claim @attempt.clue == was.clue and @attempt.typed == was.typed and @draft == old @draft
   claim @attempt.earned_earlier == was.earned_earlier
+
+  // A first letter is that of an outlined piece, and isn't all of it. It solves nothing, and
+  // changes no credit, count or place in Second look.
+  claim if not was.is_all_solved() and @feedback is :hinted(hint) and hint.help is :first_letter {
+    was.outlined.has(hint.piece.letters)
+      and hint.piece.letters.size > 1
+      and (every piece: Piece { @attempt.is_solved(piece) == was.is_solved(piece) })
+      and @credit == old @credit
+      and identical(@explained, old @explained)
+      and identical(@line, old @line)
+  }
 
   hint = @attempt.hint() else return
   @feedback = :hinted(hint)

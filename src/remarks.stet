@@ -67,6 +67,7 @@ fn has_phrase(clue: Clue, phrase: Str) -> Bool {
 
 fn about_hint(hint: Hint, attempt: Attempt) -> List<Run> {
   proved require app.is_true_of(:hinted(hint), attempt)
+  claim before working.first_letter(_, named) { named == hint.piece }
 
   match hint.help {
     :outline => {
