@@ -170,6 +170,73 @@ test "after a failed save, every screen says so until one succeeds" with scenari
   })
 }
 
+fn saved_bytes() -> List<u8> { read_file_bytes("mine") else panic("it was saved") }
+
+// Starts a fresh game, and opens "Left tune den".
+fn fresh_game(arguments: Str = fresh) -> HostProcess {
+  tutor = launch(arguments)
+  expect press(tutor, "1").contains("Left tune den (4)")
+  tutor
+}
+
+// Quits from a clue.
+fn quit(tutor: HostProcess) {
+  _ = press(tutor, "\x1b")
+  _ = press(tutor, "q")
+  expect tutor.exit_code() == 0
+}
+
+test "a backup that's copied over the file during play is kept" with scenarios {
+  scenarios.run(main.main, autostart: false, () => {
+    earlier = fresh_game()
+    _ = press(earlier, "l\rair\rlair\r")
+    quit(earlier)
+    backup = saved_bytes()
+    scenarios.remove_file("mine")
+
+    tutor = fresh_game()
+    write_file("mine", backup)
+    shown = press(tutor, "l\r")
+    expect shown.contains("Credit 1") and shown.contains("Not saved")
+    quit(tutor)
+    expect saved_bytes() == backup
+
+    menu = screen(launch(fresh))
+    expect menu.contains("Credit 3")
+    expect menu.lines().any(line => line.contains("Joining") and line.contains("✓ 1"))
+  })
+}
+
+test "so is anything else that's written there, and saving resumes once it's gone" with scenarios {
+  scenarios.run(main.main, autostart: false, () => {
+    tutor = fresh_game()
+    var damaged = saved_bytes()
+    damaged[damaged.size / 2] ^= 1
+    other = each(copy "my notes".bytes, List<u8>(), damaged)
+
+    // This leaves the file's modification time as it was.
+    main_host().edit_disk(disk => disk.files["mine"] = other)
+    expect press(tutor, "l\r").contains("Not saved") and saved_bytes() == other
+
+    scenarios.remove_file("mine")
+    expect not press(tutor, "air\r").contains("Not saved")
+    quit(tutor)
+    expect screen(launch(fresh)).contains("Credit 2")
+  })
+}
+
+test "a copy of what was last saved is no change" with scenarios {
+  scenarios.run(main.main, autostart: false, () => {
+    tutor = fresh_game()
+    _ = press(tutor, "l\r")
+    write_file("mine", saved_bytes())
+    _ = press(tutor, "air\r")
+    quit(tutor)
+    expect not tutor.terminal_output().contains("Not saved")
+    expect screen(launch(fresh)).contains("Credit 2")
+  })
+}
+
 // What a learner reads of a clue that has nothing solved.
 fn clue_on(shown: Str) -> Text {
   line = shown.lines().first_where(line => line.trim().ends_with(")")) else panic("there's a clue")
