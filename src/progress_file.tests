@@ -57,6 +57,55 @@ test "other progress that has taken the file's place isn't overwritten" {
   expect saved_credit() == 5
 }
 
+// What something else may put in the file. Most are close to what the tutor last read or saved.
+type Intrusion = the_same | one_bit_off(u16) | cut_short(u16) | added_to | first_version | text
+
+fn Intrusion.bytes(self, seen: [u8]) -> List<u8> {
+  var contents = copy seen
+  match self {
+    :the_same => {}
+    :one_bit_off(at) => contents[Int(at) % seen.size] ^= 1
+    :cut_short(size) => contents.truncate(Int(size) % seen.size)
+    :added_to => contents.push(0)
+    :first_version => contents = progress.encode(with_credit(0))
+    :text => contents = copy "my notes".bytes
+  }
+
+  contents
+}
+
+type Event = save | remove | write_in_place(Intrusion) | replace(Intrusion)
+type Events = List<Event> where it.size <= 12
+
+test "a save replaces just what this tutor last read or saved" (was_there: Bool, events: Events) {
+  var latest = with_credit(0), seen = progress.encode(latest)
+  if was_there { io.save("mine", seen) }
+  var file = ProgressFile.open("mine")
+  if not was_there { file.save(seen) }
+
+  for event in events + [Event.save] {
+    match event {
+      :remove => io.remove("mine")
+      :write_in_place(intrusion) => Fs.files["mine"] = intrusion.bytes(seen)
+      :replace(intrusion) => io.save("mine", intrusion.bytes(seen))
+      :save => {
+        latest.credit += 1
+        contents = progress.encode(latest)
+        if Fs.files.get("mine") is some(found) and found != seen {
+          expect file.save(contents) fails io.Error { reason: :changed, .. }
+          expect io.read("mine") == found
+        } else {
+          file.save(contents)
+          expect io.read("mine") == contents
+          seen = contents
+        }
+
+        expect io.list_names(".") == ["mine"]
+      }
+    }
+  }
+}
+
 test "a full disk leaves the old file, still locked, and nothing else" {
   var file = opened_with_credit(1)
   Fs.free_bytes = 10

@@ -1,5 +1,6 @@
 // These tests run the real main on a simulated machine, which can have several tutors at once.
 import codec
+import sim
 import extra/tui
 import server/scenarios {
   HostProcess, becomes_true, main_host, read_file_bytes, start_command, write_file,
@@ -234,6 +235,33 @@ test "a copy of what was last saved is no change" with scenarios {
     quit(tutor)
     expect not tutor.terminal_output().contains("Not saved")
     expect screen(launch(fresh)).contains("Credit 2")
+  })
+}
+
+fn disk_changes() -> Int { main_host().edit_disk(disk => disk.changes_tried) }
+
+test "a write during a save is kept, unless only the rename was left to do" with scenarios {
+  set_time_limit(120s)
+  scenarios.run(main.main, autostart: false, () => {
+    tutor = fresh_game()
+    (operation, is_replaced) = (each(1..=40), each(false, true))
+    (shown, paused) = sim.pause_at_file_operation(
+      operation,
+      1m,
+      () => press(tutor, "l\r"),
+      _ => {
+        if is_replaced { scenarios.remove_file("mine") }
+        write_file("mine", "my notes")
+        disk_changes()
+      },
+    )
+
+    if operation == 40 { expect paused is none }  // So no operation was left out.
+    changes_before = paused else return
+
+    // The last two changes of a save are the rename and the sync of its folder.
+    expect saved_bytes() == "my notes".bytes or disk_changes() - changes_before == 2
+    expect shown.contains("Credit 1")
   })
 }
 
