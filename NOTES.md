@@ -27,6 +27,8 @@
 12. A file that can't be read, isn't whole progress or is in use by another tutor is left untouched.
 13. A letter that's shown is really the first letter of the piece that's outlined.
 14. Being shown a first letter doesn't change my credit, or which pieces are solved.
+15. The tutor never overwrites what something else has put in my progress file, short of a write in
+    the very instant of a save.
 
 ## Other rules
 - Typing the answer earns its credit like any piece. The clue ends only when every piece is solved.
@@ -65,7 +67,5 @@
   failed save is tried again at the next move, and on quitting.
 - A HOME that names a missing folder counts as no home folder. A progress file that can be read but
   not written is used. In both cases play goes on, with "Not saved".
-- If other progress takes the file's place during play, it isn't overwritten, and the tutor says
-  "Not saved".
 - A small window drops the list of pieces if that makes room for the diagram, and otherwise drops
   the diagram. The clue's own words get their room before either.

@@ -7,15 +7,22 @@ import io
 import system { Overwrite }
 import ./progress { Progress }
 
-// `held` is the locked file that this tutor last read or saved.
-pub type ProgressFile { path: Path, held: io.File? }
+pub type ProgressFile { path: Path, held: Held? }
+
+// The locked file, and what this tutor last read from it or saved in it. The lock only keeps out
+// other tutors, so the file may hold something else by now.
+type Held { file: io.File, contents: List<u8> }
 
 pub data NotProgress {}
 
 // The file may be missing. Fails with `busy` if another tutor is using it.
 pub fn ProgressFile.open(take path: Path) -> ProgressFile {
   if io.stat(path) is none { return ProgressFile { path, held: none } }
-  ProgressFile { held: open_locked(path), path }
+  file = open_locked(path)
+
+  // A file that was named by mistake could be huge.
+  if file.read_exact(0, progress.heading.size) != progress.heading.bytes { fail NotProgress {} }
+  ProgressFile { path, held: Held { contents: file.read_all(), file } }
 }
 
 fn open_locked(path: Path) -> io.File {
@@ -39,45 +46,53 @@ fn has_name(file: io.File, path: Path) -> Bool {
 
 // Returns none if the file was missing.
 pub fn ProgressFile.read(self) -> Progress? {
-  file = try @held
-
-  // A file that was named by mistake could be huge.
-  if file.read_exact(0, progress.heading.size) != progress.heading.bytes { fail NotProgress {} }
-  progress.decode(file.read_all()) else fail NotProgress {}
+  held = try @held
+  progress.decode(held.contents) else fail NotProgress {}
 }
 
-// A kill or a power cut leaves the old file or the new one. This never replaces progress that this
-// tutor hasn't seen, as there may be if the file was removed and another tutor started.
+// A kill or a power cut leaves the old file or the new one. Fails with `changed` if the file holds
+// anything but what this tutor last read or saved.
 pub fn ProgressFile.save(edit self, contents: [u8]) {
   is_new = io.stat(@path) is none
-  if not is_new { @hold_again() }
+  if not is_new { @hold_unchanged() }
 
+  // Writing takes a while, so this looks again at the last moment.
   target = file_details.resolve_link(@path)
-  @held = save_locked(target, contents, if is_new { :nothing } else { :writable })
+  file = save_locked(target, contents, if is_new { :nothing } else { :writable }, () => {
+    if not is_new { @hold_unchanged() }
+  })
+
+  @held = Held { file, contents }
   io.sync_parent(target)
 }
 
-// Makes sure that the file which has the name is the one that's held, or else a copy of it.
-fn ProgressFile.hold_again(edit self) {
-  held = @held else fail io.error(@path, :busy)
-  if has_name(held, @path) { return }
+// Makes sure that the file which has the name is locked, and is as this tutor last saw it.
+fn ProgressFile.hold_unchanged(edit self) {
+  edit held = @held else fail io.error(@path, :busy)
+  if has_name(held.file, @path) { return check_contents(held.file, held.contents) }
   named = open_locked(@path)
-  if named.size() != held.size() or named.read_all() != held.read_all() {
-    fail named.error(:changed)
-  }
+  check_contents(named, held.contents)
+  held.file = named
+}
 
-  @held = named
+fn check_contents(file: io.File, expected: [u8]) {
+  if file.size() != expected.size or file.read_all() != expected { fail file.error(:changed) }
 }
 
 // `io.save` would leave the new file unlocked for a moment, when a second tutor could take it.
-fn save_locked(path: Path, contents: [u8], overwrite: Overwrite) -> io.File {
+fn save_locked(
+  path: Path,
+  contents: [u8],
+  overwrite: Overwrite,
+  last_check: fn() fails io.Error,
+) -> io.File {
   file_details.with_parent(path, (folder, name) => {
     draft = match Disk.draft(folder.handle, name.bytes, overwrite, none) {
       :ok(handle) => io.File.of(handle, name)
       :failed(reason) => fail reason
     }
 
-    publish(draft, contents) catch e {
+    publish(draft, contents, last_check) catch e {
       _ = Disk.unlink(draft.handle)
       fail e
     }
@@ -86,10 +101,11 @@ fn save_locked(path: Path, contents: [u8], overwrite: Overwrite) -> io.File {
   })
 }
 
-fn publish(draft: io.File, contents: [u8]) {
+fn publish(draft: io.File, contents: [u8], last_check: fn() fails io.Error) {
   draft.add(contents)
   draft.sync()
   draft.lock(0s)
+  last_check()
   match Disk.publish(draft.handle, even_if_canceled: true, stays_open: true) {
     :done => {}
     :failed(reason) => fail draft.error(reason)

@@ -23,16 +23,13 @@ pub type Refusal = in_use | not_progress | no_folder | unreadable(io.Error)
 // Returns the saved game, or a new one if the file is missing. A home folder may be missing too.
 pub fn start(take path: Path, is_in_home: Bool, seed: i128) -> (App, Saver) {
   var file = ProgressFile.open(path) catch e {
-    fail if e.reason is :busy { Refusal.in_use } else { Refusal.unreadable(e) }
-  }
-
-  saved = file.read() catch e {
     fail match e {
       NotProgress(_) => Refusal.not_progress
-      io.Error(cause) => Refusal.unreadable(cause)
+      io.Error(cause) => if cause.reason is :busy { Refusal.in_use } else { :unreadable(cause) }
     }
   }
 
+  saved = file.read() catch _ { fail Refusal.not_progress }
   if saved is some(kept) {
     return (App.restore(kept, seed), Saver { file, tried: progress.encode(kept) })
   }
