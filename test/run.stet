@@ -35,9 +35,21 @@ fn with_tutor<E>(play: fn(exec.Child, net.Conn, edit tui.Pane) fails E) {
 }
 
 fn main() {
+  if Env.args().has("--no-example") { with_tutor(find_no_example) }
   with_tutor(play_and_quit)
   with_tutor(play_and_be_killed)
   with_tutor((_, terminal, edit screen) => wait_for(terminal, edit screen, "3 waiting, 0 due"))
+}
+
+// For a build in which a piece of the first screen's example is barred.
+fn find_no_example(child: exec.Child, terminal: net.Conn, edit screen: tui.Pane) {
+  wait_for(terminal, edit screen, "q quit")
+  for text in ["You type the pieces.", "1 Joining", "7 Three layers", "8 Second look"] {
+    wait_for(terminal, edit screen, text)
+  }
+
+  if screen.frame(0).text().contains("│") { panic("the first screen has a diagram") }
+  quit(child, terminal)
 }
 
 fn play_and_quit(child: exec.Child, terminal: net.Conn, edit screen: tui.Pane) {
@@ -51,6 +63,10 @@ fn play_and_quit(child: exec.Child, terminal: net.Conn, edit screen: tui.Pane) {
   wait_for(terminal, edit screen, "Explained!")
   terminal.add("\x1b".bytes)
   wait_for(terminal, edit screen, "✓ 1")
+  quit(child, terminal)
+}
+
+fn quit(child: exec.Child, terminal: net.Conn) {
   terminal.add("q".bytes)
 
   // Read to the end, since it can't end while the terminal's buffer is full.
