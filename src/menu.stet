@@ -83,6 +83,9 @@ fn why_none_is_due(line: Line) -> Text {
 }
 
 fn worked_example() -> Attempt {
+  // Anyone may add to the barred words, so no list of them can be taken for granted.
+  claim never panics except ["deep recursion"]
+
   tar = piece.reverse(Signal { words: "turned", side: :after }, piece.stands_for("rodent", "RAT"))
   inside = Signal { words: "inside", side: :before }
   start = piece.wrap(inside, piece.stands_for("street", "ST"), tar, 1)
