@@ -19,7 +19,8 @@
    know the whole stock, take any word as it's written, try the definition at either end, and try a
    reversal, trim or anagram signal on the words at either side of it.
 7. Every lesson has well over a hundred answers, and repeats none while it has an unused one.
-8. No piece of a clue, at any layer, is a barred word, even after its lesson has started over.
+8. No piece of a clue, at any layer, is a barred word, even after its lesson has started over. That
+   includes the first screen's worked example.
 9. Stopping and starting again changes nothing: I have the same credit, clues and line, and rule 7
    holds across runs. Killing the tutor loses at most the move in hand.
 10. However often Second look brings a clue back, each of its pieces earns one credit at most.

@@ -19,7 +19,9 @@ const notice = Style { color: :yellow }
 pub fn show(edit app: App) {
   header(app, "")
   ui.text(introduction)
-  ui.canvas((edit frame) => if diagram.draw(worked_example(), frame.columns) is some(picture) {
+  ui.canvas((edit frame) => {
+    example = worked_example() else return
+    picture = diagram.draw(example, frame.columns) else return
     diagram.put_centered(edit frame, picture)
   })
 
@@ -82,15 +84,15 @@ fn why_none_is_due(line: Line) -> Text {
   }
 }
 
-fn worked_example() -> Attempt {
+// Returns none if one of its pieces is barred.
+fn worked_example() -> Attempt? {
   // Anyone may add to the barred words, so no list of them can be taken for granted.
   claim never panics except ["deep recursion"]
 
   tar = piece.reverse(Signal { words: "turned", side: :after }, piece.stands_for("rodent", "RAT"))
   inside = Signal { words: "inside", side: :before }
   start = piece.wrap(inside, piece.stands_for("street", "ST"), tar, 1)
-  clue = Clue.of(start.letters, Definition { words: "begin", side: :before }, start)
-    else panic("its pieces all differ, and none is barred")
+  clue = try Clue.of(start.letters, Definition { words: "begin", side: :before }, start)
 
   var attempt = Attempt.new(clue)
   for layer in clue.wordplay.layers() { _ = attempt.guess(layer.letters) }
