@@ -1,6 +1,8 @@
 // These tests run the real main on a simulated machine, which can have several tutors at once.
 import codec
+import io
 import sim
+import unix
 import extra/tui
 import server/scenarios {
   HostProcess, becomes_true, main_host, read_file_bytes, start_command, write_file,
@@ -187,6 +189,8 @@ fn quit(tutor: HostProcess) {
   expect tutor.exit_code() == 0
 }
 
+fn not_saved_in(file: Str) -> Text { "cryptic: progress was not saved in {file}\n" }
+
 test "a backup that's copied over the file during play is kept" with scenarios {
   scenarios.run(main.main, autostart: false, () => {
     earlier = fresh_game()
@@ -200,7 +204,7 @@ test "a backup that's copied over the file during play is kept" with scenarios {
     shown = press(tutor, "l\r")
     expect shown.contains("Credit 1") and shown.contains("Not saved")
     quit(tutor)
-    expect saved_bytes() == backup
+    expect saved_bytes() == backup and tutor.stderr() == not_saved_in("mine")
 
     menu = screen(launch(fresh))
     expect menu.contains("Credit 3")
@@ -222,7 +226,7 @@ test "so is anything else that's written there, and saving resumes once it's gon
     scenarios.remove_file("mine")
     expect not press(tutor, "air\r").contains("Not saved")
     quit(tutor)
-    expect screen(launch(fresh)).contains("Credit 2")
+    expect tutor.stderr() == "" and screen(launch(fresh)).contains("Credit 2")
   })
 }
 
@@ -233,7 +237,7 @@ test "a copy of what was last saved is no change" with scenarios {
     write_file("mine", saved_bytes())
     _ = press(tutor, "air\r")
     quit(tutor)
-    expect not tutor.terminal_output().contains("Not saved")
+    expect not tutor.terminal_output().contains("Not saved") and tutor.stderr() == ""
     expect screen(launch(fresh)).contains("Credit 2")
   })
 }
@@ -262,6 +266,75 @@ test "a write during a save is kept, unless only the rename was left to do" with
     // The last two changes of a save are the rename and the sync of its folder.
     expect saved_bytes() == "my notes".bytes or disk_changes() - changes_before == 2
     expect shown.contains("Credit 1")
+  })
+}
+
+type Exit = quit | ctrl_c | signal(unix.SignalKind)
+
+fn each_exit() -> Exit {
+  each(Exit.quit, :ctrl_c, :signal(:term), :signal(:hup), :signal(:int), :signal(:quit))
+}
+
+// Leaves from a clue, and returns what the tutor printed on standard error.
+fn leave(tutor: HostProcess, exit: Exit) -> Text {
+  match exit {
+    :quit => quit(tutor)
+    :ctrl_c => stop(tutor)
+    :signal(kind) => {
+      tutor.signal(kind)
+      expect tutor.wait_for_exit(1s) == Int(kind.exit_code())
+    }
+  }
+
+  tutor.stderr()
+}
+
+fn rename(from: Path, to: Path) { main_host().run_function(() => io.rename(from, to)) }
+
+const in_folder = "--seed 4392 --progress folder/mine"
+
+test "leaving says so if the last try at saving fails" with scenarios {
+  scenarios.run(main.main, autostart: false, files: [("folder/other", "")], () => {
+    tutor = fresh_game(in_folder)
+    _ = press(tutor, "l\r")
+    rename("folder", "moved")
+    expect press(tutor, "air\r").contains("Not saved")
+    if each(false, true) {
+      rename("moved", "folder")
+      expect leave(tutor, each_exit()) == "" and screen(launch(in_folder)).contains("Credit 2")
+    } else {
+      expect leave(tutor, each_exit()) == not_saved_in("folder/mine")
+    }
+  })
+}
+
+test "leaving says so if there's no home folder, unless there's a seed" with scenarios {
+  setting = each("OTHER=1", "HOME=", "HOME=/nowhere", "HOME=/dev/null")
+  scenarios.run(main.main, autostart: false, settings: [setting], () => {
+    tutor = launch("")
+    _ = press(tutor, "1")
+    expect leave(tutor, each_exit())
+      == "cryptic: progress was not saved, since there's no home folder\n"
+    expect leave(fresh_game("--seed 4392"), :quit) == ""
+  })
+}
+
+test "leaving names the home folder's file if that's what couldn't be saved" with scenarios {
+  files: [(Str, [u8]); 1] = [("/home/ann/other", "")]
+  scenarios.run(main.main, autostart: false, settings: ["HOME=/home/ann"], files: files, () => {
+    tutor = launch("")
+    write_file(home_file, "my notes")
+    _ = press(tutor, "1?")
+    expect leave(tutor, :quit) == not_saved_in(home_file)
+  })
+}
+
+test "a file that's removed after the last move was saved stays removed" with scenarios {
+  scenarios.run(main.main, autostart: false, () => {
+    tutor = fresh_game()
+    _ = press(tutor, "l\r")
+    scenarios.remove_file("mine")
+    expect leave(tutor, each_exit()) == "" and read_file_bytes("mine") is none
   })
 }
 
