@@ -271,9 +271,7 @@ test "a write during a save is kept, unless only the rename was left to do" with
 
 type Exit = quit | ctrl_c | signal(unix.SignalKind)
 
-fn each_exit() -> Exit {
-  each(Exit.quit, :ctrl_c, :signal(:term), :signal(:hup), :signal(:int), :signal(:quit))
-}
+const exits = [Exit.quit, :ctrl_c, :signal(:term), :signal(:hup), :signal(:int), :signal(:quit)]
 
 // Leaves from a clue, and returns what the tutor printed on standard error.
 fn leave(tutor: HostProcess, exit: Exit) -> Text {
@@ -301,9 +299,9 @@ test "leaving says so if the last try at saving fails" with scenarios {
     expect press(tutor, "air\r").contains("Not saved")
     if each(false, true) {
       rename("moved", "folder")
-      expect leave(tutor, each_exit()) == "" and screen(launch(in_folder)).contains("Credit 2")
+      expect leave(tutor, each(exits)) == "" and screen(launch(in_folder)).contains("Credit 2")
     } else {
-      expect leave(tutor, each_exit()) == not_saved_in("folder/mine")
+      expect leave(tutor, each(exits)) == not_saved_in("folder/mine")
     }
   })
 }
@@ -313,7 +311,7 @@ test "leaving says so if there's no home folder, unless there's a seed" with sce
   scenarios.run(main.main, autostart: false, settings: [setting], () => {
     tutor = launch("")
     _ = press(tutor, "1")
-    expect leave(tutor, each_exit())
+    expect leave(tutor, each(exits))
       == "cryptic: progress was not saved, since there's no home folder\n"
     expect leave(fresh_game("--seed 4392"), :quit) == ""
   })
@@ -334,7 +332,66 @@ test "a file that's removed after the last move was saved stays removed" with sc
     tutor = fresh_game()
     _ = press(tutor, "l\r")
     scenarios.remove_file("mine")
-    expect leave(tutor, each_exit()) == "" and read_file_bytes("mine") is none
+    expect leave(tutor, each(exits)) == "" and read_file_bytes("mine") is none
+  })
+}
+
+// The pieces of seed 4392's first three clues.
+const guesses = ["l", "air", "lair", "b", "oat", "boat", "c", "rate", "crate"]
+
+type Event = guess | fill_disk | free_disk | move_folder | overwrite | remove
+type Events = List<Event> where it.size <= 9
+
+fn credit_in(file: Str) -> Int? { progress.decode(try read_file_bytes(file))?.credit }
+
+test "however I leave, I'm told just if my last move was never saved" (
+  events: Events,
+  exit_choice: u8,
+) with scenarios {
+  set_time_limit(120s)
+  scenarios.run(main.main, autostart: false, files: [("folder/other", "")], () => {
+    tutor = fresh_game(in_folder)
+    var credit = 0, was_saved = true, is_moved = false
+    for event in events {
+      file = if is_moved { "moved/mine" } else { "folder/mine" }
+      match event {
+        :guess => {
+          credit += 1
+          expect press(tutor, "{guesses[credit - 1]}\r\r").contains("Credit {credit}")
+          was_saved = credit_in(file) == credit
+        }
+        :fill_disk => set_free_bytes(0)
+        :free_disk => set_free_bytes(1_000_000)
+        :move_folder => {
+          if is_moved { rename("moved", "folder") } else { rename("folder", "moved") }
+          is_moved = not is_moved
+        }
+        :overwrite => write_file(file, "my notes")
+        :remove => scenarios.remove_file(file)
+      }
+    }
+
+    printed = leave(tutor, exits[exit_choice % exits.size])
+    is_safe = was_saved or credit_in("folder/mine") == credit
+    expect printed == if is_safe { "" } else { not_saved_in("folder/mine") }
+  })
+}
+
+test "a signal in the middle of a save loses nothing" with scenarios {
+  set_time_limit(120s)
+  scenarios.run(main.main, autostart: false, () => {
+    tutor = fresh_game()
+    operation = each(1..=40)
+    (_, paused) = sim.pause_at_file_operation(
+      operation,
+      1m,
+      () => press(tutor, "l\r"),
+      _ => { tutor.signal(:term) },
+    )
+
+    if operation == 40 { expect paused is none }  // So no operation was left out.
+    if paused is none { return }
+    expect tutor.exit_code() == 143 and tutor.stderr() == "" and credit_in("mine") == 1
   })
 }
 
