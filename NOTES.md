@@ -1,9 +1,9 @@
 # Notes
 
 ## Open questions
-- Should a piece of a single letter have a first-letter step? That letter is the whole piece, so
-  showing it unsolved would break rule 4, and hand out its credit. For now it has none: its outline
-  offers to tell me, and the second ? reveals it.
+- If I remove my file while "Not saved" is up, and quit with no other move, should it stay removed?
+  I may be starting afresh, or clearing the way for a save. For now the last try at saving makes it
+  again, since that loses nothing. It only stays removed if my last move was saved.
 
 ## Rules that must always hold
 1. The wordplay makes exactly the letters of the answer.
@@ -30,6 +30,7 @@
 14. Being shown a first letter doesn't change my credit, or which pieces are solved.
 15. The tutor never overwrites what something else has put in my progress file, short of a write in
     the very instant of a save.
+16. If I leave with moves that couldn't be saved, I'm told so.
 
 ## Other rules
 - Typing the answer earns its credit like any piece. The clue ends only when every piece is solved.
@@ -64,8 +65,9 @@
 - A saved clue is dropped if its answer, a cue, a signal or an anagram's word has left the stock, if
   a piece is now barred, or if it's no longer fair. Its answer still counts as used, and its lesson
   sets another. A lesson that had started over goes back to unused answers if the stock gains some.
-- A missing progress file is made at the start, and made again at the next move if it's removed. A
-  failed save is tried again at the next move, and on quitting.
+- A missing progress file is made at the start, and made again at the next move if it's removed. One
+  that's removed after the last move was saved stays removed. A failed save is tried again at the
+  next move, and on quitting. For saving, a miss isn't a move, since it changes nothing that's kept.
 - A HOME that names a missing folder counts as no home folder. A progress file that can be read but
   not written is used. In both cases play goes on, with "Not saved".
 - A small window drops the list of pieces if that makes room for the diagram, and otherwise drops

@@ -31,7 +31,7 @@ fn run_on_screen(edit app: App) -> ui.Ending {
     })
   })
 
-  saving.save_changes(edit app, is_quitting: true)
+  saving.finish(edit app)
 
   // If a signal stopped the program, it exits by that signal once main has returned.
   if received is some(signal) { Signals.exit_with_signal(signal) }

@@ -7,7 +7,7 @@ import io
 import system { Overwrite }
 import ./progress { Progress }
 
-pub type ProgressFile { path: Path, held: Held? }
+pub type ProgressFile { pub readonly path: Path, held: Held? }
 
 // The locked file, and what this tutor last read from it or saved in it. The lock only keeps out
 // other tutors, so the file may hold something else by now.
@@ -48,6 +48,10 @@ fn has_name(file: io.File, path: Path) -> Bool {
 pub fn ProgressFile.read(self) -> Progress? {
   held = try @held
   progress.decode(held.contents) else fail NotProgress {}
+}
+
+pub fn ProgressFile.is_folder_missing(self) -> Bool {
+  file_details.with_parent(@path, (_, _) => false) catch e { e.reason is :missing | :not_folder }
 }
 
 // A kill or a power cut leaves the old file or the new one. Fails with `changed` if the file holds

@@ -5,7 +5,7 @@ import ./progress
 import ./progress_file { NotProgress, ProgressFile }
 
 // `tried` is what the file was last read as, or what the last save tried to write.
-pub type Saver { file: ProgressFile, tried: List<u8> }
+pub type Saver { file: ProgressFile, is_in_home: Bool, tried: List<u8> }
 
 // The view runs in a task of its own, and a shared port's methods can't wait for a disk. So the
 // saver is kept here, and taken out to be used. There's none if nothing is to be saved.
@@ -31,7 +31,7 @@ pub fn start(take path: Path, is_in_home: Bool, seed: i128) -> (App, Saver) {
 
   saved = file.read() catch _ { fail Refusal.not_progress }
   if saved is some(kept) {
-    return (App.restore(kept, seed), Saver { file, tried: progress.encode(kept) })
+    return (App.restore(kept, seed), Saver { file, is_in_home, tried: progress.encode(kept) })
   }
 
   // The file is made at once, so that no other tutor can take it.
@@ -43,7 +43,7 @@ pub fn start(take path: Path, is_in_home: Bool, seed: i128) -> (App, Saver) {
     app.is_unsaved = true
   }
 
-  (app, Saver { file, tried })
+  (app, Saver { file, is_in_home, tried })
 }
 
 // This compares all of the progress, so no kind of move can be overlooked. A save that failed is
@@ -59,3 +59,16 @@ pub fn save_changes(edit app: App, is_quitting: Bool = false) {
 
   SaverSlot.put_in(saver)
 }
+
+// Makes the last try at saving, and says if it failed. The terminal has to be back to normal.
+pub fn finish(edit app: App) {
+  save_changes(edit app, is_quitting: true)
+  if not app.is_unsaved { return }
+  if SaverSlot.take_out() is some(saver) and not saver.has_no_home() {
+    Log.line("cryptic: progress was not saved in {saver.file.path}")
+  } else {
+    Log.line("cryptic: progress was not saved, since there's no home folder")
+  }
+}
+
+fn Saver.has_no_home(self) -> Bool { @is_in_home and @file.is_folder_missing() }
