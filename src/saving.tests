@@ -2,6 +2,7 @@
 import codec
 import io
 import sim
+import system
 import unix
 import extra/tui
 import server/scenarios {
@@ -392,6 +393,19 @@ test "a signal in the middle of a save loses nothing" with scenarios {
     if operation == 40 { expect paused is none }  // So no operation was left out.
     if paused is none { return }
     expect tutor.exit_code() == 143 and tutor.stderr() == "" and credit_in("mine") == 1
+  })
+}
+
+test "a file is saved under its own name, even if that isn't UTF-8" with scenarios {
+  scenarios.run(main.main, autostart: false, () => {
+    name = each(system.decode_file_name(['z', 'o', 0xeb]), "zoë")
+    for index, guess in ["l", "air"] {
+      tutor = launch("--seed 4392 --progress {name}")
+      expect screen(tutor).contains("Credit {index}")
+      expect not press(tutor, "1{guess}\r").contains("Not saved")
+      expect leave(tutor, :quit) == "" and credit_in(name) == index + 1
+      expect main_host().run_function(() => io.list_names(".")) == [name]
+    }
   })
 }
 
