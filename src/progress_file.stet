@@ -91,7 +91,7 @@ fn save_locked(
   last_check: fn() fails io.Error,
 ) -> io.File {
   file_details.with_parent(path, (folder, name) => {
-    draft = match Disk.draft(folder.handle, name.bytes, overwrite, none) {
+    draft = match Disk.draft(folder.handle, system.raw_name_bytes(name), overwrite, none) {
       :ok(handle) => io.File.of(handle, name)
       :failed(reason) => fail reason
     }

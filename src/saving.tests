@@ -396,15 +396,18 @@ test "a signal in the middle of a save loses nothing" with scenarios {
   })
 }
 
+fn working_folder() -> List<Text> { main_host().run_function(() => io.list_names(".")) }
+
 test "a file is saved under its own name, even if that isn't UTF-8" with scenarios {
   scenarios.run(main.main, autostart: false, () => {
     name = each(system.decode_file_name(['z', 'o', 0xeb]), "zoë")
+    others = working_folder()
     for index, guess in ["l", "air"] {
       tutor = launch("--seed 4392 --progress {name}")
       expect screen(tutor).contains("Credit {index}")
       expect not press(tutor, "1{guess}\r").contains("Not saved")
       expect leave(tutor, :quit) == "" and credit_in(name) == index + 1
-      expect main_host().run_function(() => io.list_names(".")) == [name]
+      expect working_folder() == others + [name]
     }
   })
 }
