@@ -52,8 +52,18 @@ test "every punctuation mark is ignored, wherever it's typed" {
   expect screen_after("{mark}a{mark}ir{mark}\r") == screen_after("air\r")
 }
 
+fn pasted(text: Str) -> Text { "\x1b[200~{text}\x1b[201~" }
+
 test "a question mark that's pasted is ignored too" {
-  expect screen_after("\x1b[200~air?\x1b[201~\r") == screen_after("air\r")
+  expect screen_after("{pasted("air?")}\r") == screen_after("air\r")
+}
+
+test "so is a pasted tab, but not a no-break space" {
+  expect screen_after("{pasted(each("air\t", "\tair", "a\tir"))}\r") == screen_after("air\r")
+  expect screen_after("{pasted("\t")}\r") == screen_after("")
+
+  screen = screen_after("{pasted("air\u{a0}")}\r")
+  expect screen.contains("isn't a piece") and screen.contains("Credit 0")
 }
 
 test "a digit or a character outside ASCII makes a guess a miss" {
