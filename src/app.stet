@@ -239,7 +239,7 @@ const separators = ascii_set_where(byte => byte is ' '..='/' | ':'..='@' | '['..
 spec fn spelled_by(draft: [u8]) -> [u8] {
   draft
     .map(byte => byte.upper_ascii())
-    .filter(byte => byte is 'A'..='Z' | '0'..='9' or byte is not ' '..='~')
+    .filter(byte => byte is 'A'..='Z' | '0'..='9' or byte is not '\t' | ' '..='~')
 }
 
 // Any piece can be typed, in either case.
