@@ -39,9 +39,9 @@
 - Each piece that the learner types is one credit, even after its outline and its first letter. One
   that a hint has revealed earns none. Misses, hints and skips cost nothing.
 - For Second look, a first letter counts as an outline does: as a hint, and not as being told.
-- Case doesn't matter in a guess, and nor do spaces or ASCII punctuation, though the ? key asks for
-  a hint. A digit or a character outside ASCII makes it a miss. A guess with nothing left only
-  clears the line.
+- Case doesn't matter in a guess, and nor do spaces, pasted tabs or ASCII punctuation, though the ?
+  key asks for a hint. A digit or a character outside ASCII, even a no-break space, makes it a miss.
+  A guess with nothing left only clears the line.
 - Only a whole piece is barred, so GRAPE is an answer and ARSEN a piece. A second reading makes a
   clue unfair even if it goes through a barred word. A barred word that's typed is an ordinary miss.
 - The word that an anagram shuffles is a piece too. It's always in the clue, and never a synonym.

@@ -233,8 +233,9 @@ pub fn App.submit(edit self) {
 }
 
 // Solvers write their working as in "s(tar)t", "[f]lair" or "car + pet", so a guess ignores spaces
-// and all ASCII punctuation.
-const separators = ascii_set_where(byte => byte is ' '..='/' | ':'..='@' | '['..='`' | '{'..='~')
+// and all ASCII punctuation. A tab, which can be pasted, counts as a space.
+const separators =
+  ascii_set_where(byte => byte is '\t' | ' '..='/' | ':'..='@' | '['..='`' | '{'..='~')
 
 spec fn spelled_by(draft: [u8]) -> [u8] {
   draft
