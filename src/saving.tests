@@ -477,6 +477,9 @@ test "an older tutor's file opens with its credit, pieces and outline" with scen
     expect shown.contains("┆ Bill ┆ │ allow │ pill (6)") and shown.contains("╰ ??? ┄╯")
     expect shown.contains("╰─ LET ─╯") and shown.contains("1 of 3 pieces")
     expect press(tutor, "?").contains("╰ T?? ┄╯")
+
+    // This tutor would have written other bytes, but that doesn't make it a changed file.
+    expect not screen(tutor).contains("Not saved")
   })
 }
 
