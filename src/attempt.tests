@@ -1,4 +1,4 @@
-import ./samples { start_after, start_clue }
+import ./helpers/samples { start_after, start_clue }
 
 const pieces = ["ST", "RAT", "TAR", "START"]
 

@@ -1,4 +1,4 @@
-import ./samples { after, start_clue, start_wordplay }
+import ./helpers/samples { after, start_clue, start_wordplay }
 
 test "the definition goes at either end" {
   expect start_clue().text() == "Begin rodent turned inside street"

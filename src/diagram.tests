@@ -1,5 +1,5 @@
 import ./lesson { Lesson }
-import ./samples { start_after }
+import ./helpers/samples { start_after }
 import ./setter { Setter }
 
 fn picture(moves: Str, max_columns: Size = 80) -> Text? {

@@ -1,4 +1,4 @@
-import ./samples { after, before, start_wordplay }
+import ./helpers/samples { after, before, start_wordplay }
 
 fn car() -> Piece { stands_for("vehicle", "CAR") }
 fn pet() -> Piece { stands_for("favorite", "PET") }

@@ -2,7 +2,7 @@ import ./app { App }
 import ./attempt { Attempt }
 import ./clue { Definition }
 import ./piece { Piece }
-import ./samples { after, before }
+import ./helpers/samples { after, before }
 
 // Joining has a clue with a piece outlined, Wrapping has a blank one, and two more are in the line.
 fn sample() -> Progress {

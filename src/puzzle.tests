@@ -1,6 +1,6 @@
 import ./clue { Clue, Definition }
 import ./piece { Signal }
-import ./samples { after, start_after }
+import ./helpers/samples { after, start_after }
 import ./stock { Device }
 
 // The middle of the screen, which has 78 columns and 17 rows in a window of 80 by 24.

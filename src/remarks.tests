@@ -1,5 +1,5 @@
 import ./clue { Definition }
-import ./samples { start_after }
+import ./helpers/samples { start_after }
 
 fn said(feedback: Feedback, moves: Str) -> Text {
   about(feedback, start_after(moves)).map(run => copy run.text).join("")

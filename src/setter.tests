@@ -1,6 +1,6 @@
 import ./app { App }
 import ./piece { Signal }
-import ./samples { after, before, start_clue }
+import ./helpers/samples { after, before, start_clue }
 
 fn first_clues(seed: Int, lesson: Lesson, count: Size) -> List<Clue> {
   var setter = Setter.new(seed)

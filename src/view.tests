@@ -1,33 +1,9 @@
-// A Session runs the view with no terminal. Seed 4392 starts with "Left tune den", for L + AIR.
 import random
+import ./helpers/keys { boat, crate, ctrl_n, down, escape, every_hint, pasted, tablet, up }
+import ./helpers/play {
+  Play, expect_outline, pill_game, remark_on, screen_after, spelled_out, with_lair_due,
+}
 import ./lesson { Lesson }
-import ./progress
-
-const ctrl_n = "\x0e"
-const escape = "\x1b"
-const down = "\x1b[B"
-const up = "\x1b[A"
-
-// Enough hints to finish any clue, at three for each of six pieces.
-const every_hint: Text = "?".repeat(18)
-
-type Play { app: App, session: ui.Session }
-
-fn Play.new(seed: Int = 4392, size: (Int, Int) = (80, 24)) -> Play {
-  Play { app: App.new(seed), session: ui.Session.new(size) }
-}
-
-// Types these keys, and returns the text on the screen.
-fn Play.press(edit self, keys: Str) -> Text {
-  @session.send_keys(keys)
-  @session.render((edit provider) => with ui.View = edit provider { show(edit @app) }).text()
-}
-
-// Opens the first lesson, and types these keys.
-fn screen_after(keys: Str) -> Text {
-  var play = Play.new()
-  play.press("\r{keys}")
-}
 
 test "a clue starts with nothing solved" {
   screen = screen_after("")
@@ -51,8 +27,6 @@ test "every punctuation mark is ignored, wherever it's typed" {
   mark = each("!\"#$%&'()*+,-./:;<=>@[\\]^_`\{|}~".char_list())
   expect screen_after("{mark}a{mark}ir{mark}\r") == screen_after("air\r")
 }
-
-fn pasted(text: Str) -> Text { "\x1b[200~{text}\x1b[201~" }
 
 test "a question mark that's pasted is ignored too" {
   expect screen_after("{pasted("air?")}\r") == screen_after("air\r")
@@ -228,12 +202,6 @@ test "a terminal of 80 by 24 has room for the diagram and the working" (seed: In
 type Move = hint | type_piece(u8) | miss
 type Moves = List<Move> where it.size <= 16
 
-// The words on the screen that are all in capitals, which is how it spells a piece.
-fn spelled_out(screen: Str) -> List<Text> {
-  words = screen.split_in(ascii_set_where(byte => byte is not 'A'..='Z' | 'a'..='z')).list()
-  words.filter(word => word != "" and word == word.upper_ascii()).map(word => copy word)
-}
-
 // What the learner should have on one clue, in plain words.
 data Sheet {
   pieces: List<Text>,
@@ -348,16 +316,6 @@ test "keys agree with a plain score sheet, across clues and lessons" (seed: Int,
   }
 }
 
-// Goes to the menu from a clue, and types these keys.
-fn Play.at_menu(edit self, keys: Str = "") -> Text {
-  if @app.screen is not :lessons { _ = @press(escape) }
-  @press(keys)
-}
-
-const boat = "b\roat\rboat\r"
-const crate = "c\rrate\rcrate\r"
-const tablet = "tab\rlet\rtablet\r"
-
 test "Second look is the menu's last line, and says when no clue is waiting" {
   var play = Play.new()
   expect play.press("").contains(" 8 Second look   0 waiting, 0 due.")
@@ -396,14 +354,6 @@ test "clues that are finished with hints, in any lesson, count toward the wait" 
   _ = play.press("1?{ctrl_n}")
   for key in ["2", "5", "7"] { _ = play.at_menu(key + every_hint) }
   expect play.at_menu().contains("4 waiting, 1 due")
-}
-
-// At the menu with Credit 11. "Left tune den" is due, and its AIR and LAIR have earned credit.
-fn with_lair_due() -> Play {
-  var play = Play.new()
-  _ = play.press("1air\r??lair\r\r{boat}\r{crate}\r{tablet}")
-  _ = play.at_menu()
-  play
 }
 
 test "Second look brings a clue back blank" {
@@ -474,14 +424,6 @@ test "the remark has room to say why the last piece earned nothing" (seed: Int, 
   expect screen.contains("Explained!") and screen.contains("look.") and not screen.contains("…")
 }
 
-// Stops the tutor, and starts another on the bytes that it would have saved. Returns its menu.
-fn Play.restart(edit self, seed: Int = 1) -> Text {
-  saved = progress.decode(progress.encode(@app.progress())) else panic("it's whole")
-  self = Play { app: App.restore(saved, seed), session: ui.Session.new((80, 24)) }
-  expect @app.progress() == saved
-  @press("")
-}
-
 test "a restart begins at the last lesson that was opened, and keeps each lesson's clue" {
   var play = Play.new()
   joining = play.press("1air\r?")
@@ -532,15 +474,6 @@ test "a clue that's brought back again after a restart earns nothing twice" {
   expect play.press("\r").contains("0 waiting, 0 due")
 }
 
-// The remark's two rows, as one line.
-fn remark_on(screen: Str) -> Text { screen.lines()[19..21].join(" ").words().list().join(" ") }
-
-// Checks the label of an unsolved piece, in its box and at the start of its row.
-fn expect_outline(screen: Str, label: Str, explanation: Str) {
-  expect screen.lines().any(line => line.contains("╰") and line.contains(" {label} "))
-  expect screen.contains("│ {label.pad_end(10)}{explanation}")
-}
-
 test "the second hint shows a first letter, which costs nothing" {
   var play = Play.new()
   var screen = play.press("1l\r?")
@@ -582,13 +515,6 @@ test "a piece of a single letter has no first-letter step, which would give it a
   screen = play.press("?")
   expect remark_on(screen) == "Hint: that piece is L." and screen.contains("1 of 3 pieces")
   expect play.press("l\r").contains("Already solved.") and play.app.credit == 0
-}
-
-// On "Bill allow pill", for TAB + LET.
-fn pill_game() -> Play {
-  var play = Play.new()
-  expect play.press("1" + ctrl_n.repeat(3)).contains("Bill allow pill (6)")
-  play
 }
 
 const about_bill = "another way to say “bill”"

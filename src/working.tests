@@ -1,4 +1,4 @@
-import ./samples { start_after, start_wordplay }
+import ./helpers/samples { start_after, start_wordplay }
 
 fn text_of(runs: [Run]) -> Text { runs.map(run => copy run.text).join("") }
 

@@ -1,7 +1,7 @@
 // Wordplay that's written by hand, for the other tests to share.
-import ./attempt { Attempt }
-import ./clue { Clue, Definition }
-import ./piece { Piece, Signal }
+import ../attempt { Attempt }
+import ../clue { Clue, Definition }
+import ../piece { Piece, Signal }
 
 pub fn before(words: Str) -> Signal { Signal { words, side: :before } }
 pub fn after(words: Str) -> Signal { Signal { words, side: :after } }
