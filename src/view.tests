@@ -199,8 +199,18 @@ test "a terminal of 80 by 24 has room for the diagram and the working" (seed: In
   expect not screen.contains("…")
 }
 
-type Move = hint | type_piece(u8) | miss
-type Moves = List<Move> where it.size <= 16
+// A move on a clue. A near miss is a piece with letters added, and a wild one has a digit.
+type Move = hint | type_piece(at: u8, in_capitals: Bool) | miss(is_near: Bool)
+
+fn Move.keys(self, sheet: Sheet) -> Text {
+  match self {
+    :hint => "?"
+    :type_piece(at, true) => "{sheet.piece(at)}\r"
+    :type_piece(at, false) => "{sheet.piece(at).lower_ascii()}\r"
+    :miss(true) => "{sheet.pieces[0]}qq\r"
+    :miss(false) => "q1\r"
+  }
+}
 
 // What the learner should have on one clue, in plain words.
 data Sheet {
@@ -208,18 +218,35 @@ data Sheet {
   solved: Set<Text> = Set(),
   outlined: Set<Text> = Set(),
   started: Set<Text> = Set(),
+  has_reveal: Bool = false,
 }
 
 fn Play.new_sheet(self) -> Sheet {
   Sheet { pieces: @app.attempt.clue.wordplay.layers().map(piece => piece.text()) }
 }
 
-// Returns true if this hint reveals a piece.
-fn Sheet.hint(edit self) -> Bool {
+// Any number picks a piece.
+fn Sheet.piece(self, at: u8) -> Text { @pieces[at % @pieces.size] }
+
+fn Sheet.is_finished(self) -> Bool { @solved.size == @pieces.size }
+
+// Returns the piece that the learner found by this move, if there is one.
+fn Sheet.mark(edit self, move: Move) -> Text? {
+  match move {
+    :hint => @mark_hint()
+    :type_piece(at, _) => if @solved.add(@piece(at)) { return @piece(at) }
+    :miss(_) => {}
+  }
+
+  none
+}
+
+fn Sheet.mark_hint(edit self) {
   next = copy (@pieces.first_where(piece => not @solved.has(piece)) else panic("it's unfinished"))
-  if @outlined.add(next) { return false }
-  if next.size > 1 and @started.add(next) { return false }
+  if @outlined.add(next) { return }
+  if next.size > 1 and @started.add(next) { return }
   @solved.add(next)
+  @has_reveal = true
 }
 
 // The screen has the sheet's solved pieces, its first letter, and no more of any piece.
@@ -242,31 +269,24 @@ fn Sheet.expect_on(self, screen: Str) {
   for piece in @pieces { expect spelled.has(piece) == @solved.has(piece) }
 }
 
+type Moves = List<Move> where it.size <= 16
+
 test "the screen spells just the pieces that are solved" (seed: Int, lesson: Lesson, moves: Moves) {
   var play = Play.new(seed), credit = 0
   _ = play.press("{lesson.key}")
   var sheet = play.new_sheet()
   for move in moves {
-    if sheet.solved.size == sheet.pieces.size { break }
-    screen = match move {
-      :hint => {
-        _ = sheet.hint()
-        play.press("?")
-      }
-      :miss => play.press("q1\r")
-      :type_piece(at) => {
-        piece = sheet.pieces[at % sheet.pieces.size]
-        if sheet.solved.add(piece) { credit += 1 }
-        play.press("{piece.lower_ascii()}\r")
-      }
-    }
-
+    if sheet.is_finished() { break }
+    screen = play.press(move.keys(sheet))
+    if sheet.mark(move) is not none { credit += 1 }
     sheet.expect_on(screen)
     expect screen.contains("Credit {credit}")
   }
 }
 
-type Step = hint | type_piece(u8) | miss | skip | crib | change_lesson(Lesson)
+// Half of the steps stay on the clue, so that some clues get finished.
+type Step = move(Move) | detour(Detour)
+type Detour = skip | crib | change_lesson(Lesson)
 type Steps = List<Step> where it.size <= 24
 
 test "keys agree with a plain score sheet, across clues and lessons" (seed: Int, steps: Steps) {
@@ -277,25 +297,17 @@ test "keys agree with a plain score sheet, across clues and lessons" (seed: Int,
   for step in steps {
     var sheet = copy sheets[lesson]
     match step {
-      :hint => {
-        _ = play.press("?")
-        _ = sheet.hint()
+      :move(move) => {
+        _ = play.press(move.keys(sheet))
+        if sheet.mark(move) is not none { credit += 1 }
       }
-      :type_piece(at) => {
-        piece = sheet.pieces[at % sheet.pieces.size]
-        _ = play.press("{piece.lower_ascii()}\r")
-        if not sheet.solved.has(piece) { credit += 1 }
-        sheet.solved.add(piece)
-      }
-      :miss => _ = play.press("{sheet.pieces[0]}qq\r")
-      :skip => {
+      :detour(:skip) => {
         _ = play.press(ctrl_n)
         sheet = play.new_sheet()
       }
-      :crib => _ = play.press("\t\t")
-      :change_lesson(other) => {
-        _ = play.press(escape)
-        _ = play.press("{other.key}")
+      :detour(:crib) => _ = play.press("\t\t")
+      :detour(:change_lesson(other)) => {
+        _ = play.at_menu("{other.key}")
         lesson = other
         sheet = sheets.get(lesson) else play.new_sheet()
       }
@@ -307,7 +319,7 @@ test "keys agree with a plain score sheet, across clues and lessons" (seed: Int,
     expect not screen.contains("…")
     sheet.expect_on(screen)
 
-    if sheet.solved.size == sheet.pieces.size {
+    if sheet.is_finished() {
       _ = play.press("\r")
       sheet = play.new_sheet()
     }
@@ -577,13 +589,7 @@ test "the remark has room for every hint's offer" (seed: Int, lesson: Lesson) {
 
 // A plain model of Second look. The clue that it has open stays at the front of the line until it's
 // finished or skipped, and a clue's wait is worked out from a running count of finished clues.
-data Card {
-  text: Text,
-  sheet: Sheet,
-  has_reveal: Bool = false,
-  paid: Set<Text> = Set(),
-  joined_at: Int = 0,
-}
+data Card { text: Text, sheet: Sheet, paid: Set<Text> = Set(), joined_at: Int = 0 }
 
 data Model {
   lessons: Map<Lesson, Card> = Map(),
@@ -595,8 +601,6 @@ data Model {
 
 fn Play.new_card(self) -> Card { Card { text: @app.attempt.clue.text(), sheet: @new_sheet() } }
 
-fn Card.is_finished(self) -> Bool { @sheet.solved.size == @sheet.pieces.size }
-
 fn Model.due(self) -> Int { @line.count(card => @finished - card.joined_at >= 3) }
 
 fn Model.send_to_back(edit self, card: Card) {
@@ -606,19 +610,9 @@ fn Model.send_to_back(edit self, card: Card) {
 
 // Makes a move on the screen and on the card, unless the card is finished.
 fn Model.play_move(edit self, edit play: Play, edit card: Card, move: Move) {
-  if card.is_finished() { return }
-  match move {
-    :miss => _ = play.press("q1\r")
-    :hint => {
-      _ = play.press("?")
-      if card.sheet.hint() { card.has_reveal = true }
-    }
-    :type_piece(at) => {
-      piece = card.sheet.pieces[at % card.sheet.pieces.size]
-      _ = play.press("{piece}\r")
-      if card.sheet.solved.add(piece) and card.paid.add(piece) { @credit += 1 }
-    }
-  }
+  if card.sheet.is_finished() { return }
+  _ = play.press(move.keys(card.sheet))
+  if card.sheet.mark(move) is some(piece) and card.paid.add(piece) { @credit += 1 }
 }
 
 // From the menu to a lesson, or else to Second look, and back.
@@ -647,15 +641,18 @@ fn Model.visit(edit self, edit play: Play, visit: Visit) {
 
   for move in visit.moves { @play_move(edit play, edit card, move) }
   for at in 0..every_hint.size {
-    if visit.parting is :type_the_rest { @play_move(edit play, edit card, :type_piece(u8(at))) }
+    if visit.parting is :type_the_rest {
+      @play_move(edit play, edit card, :type_piece(u8(at), true))
+    }
+
     if visit.parting is :be_told_the_rest { @play_move(edit play, edit card, :hint) }
   }
 
-  is_over = card.is_finished() or visit.parting is :skip
-  if card.is_finished() {
+  is_over = card.sheet.is_finished() or visit.parting is :skip
+  if card.sheet.is_finished() {
     @finished += 1
     if visit.lesson is some(lesson) { @counts.increment(lesson) }
-    if card.has_reveal { @send_to_back(card) }
+    if card.sheet.has_reveal { @send_to_back(card) }
     _ = play.press("\r")
   } else if visit.parting is :skip {
     if visit.lesson is none or not card.sheet.outlined.is_empty() { @send_to_back(card) }
@@ -699,7 +696,7 @@ test "so it does in a long game, where clues come back many times" {
     moves: List.filled_by(rng.below(5), _ => if rng.chance(0.4) {
       Move.hint
     } else {
-      Move.type_piece(u8(rng.below(6)))
+      Move.type_piece(u8(rng.below(6)), true)
     }),
     parting: Parting.all[rng.below(4)],
     restarts: rng.chance(0.1),
