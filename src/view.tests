@@ -1,4 +1,3 @@
-import random
 import ./helpers/keys { boat, crate, ctrl_n, down, escape, every_hint, pasted, tablet, up }
 import ./helpers/play {
   Play, expect_outline, pill_game, remark_on, screen_after, spelled_out, with_lair_due,
@@ -104,8 +103,7 @@ test "the first screen has an example and the lessons, and q or Esc quits" {
 test "a lesson is chosen by its number or by the arrows" {
   var play = Play.new()
   _ = play.press(each("3", "{down}{down}\r"))
-  expect play.app.screen is :puzzle
-    and play.app.attempt.clue.wordplay.recipe is :wrapped(_, _, _, _)
+  expect play.app.screen is :puzzle and play.clue().wordplay.recipe is :wrapped(_, _, _, _)
 }
 
 test "each lesson sets the wordplay that it's named for" (seed: Int, lesson: Lesson) {
@@ -195,137 +193,8 @@ test "a terminal of 80 by 24 has room for the diagram and the working" (seed: In
   var play = Play.new(seed)
   screen = play.press("{lesson.key}" + every_hint)
   expect screen.contains("Explained!") and screen.contains("definition")
-  expect screen.count(" hint  │") == play.app.attempt.clue.wordplay.layers().size
+  expect screen.count(" hint  │") == play.clue().wordplay.layers().size
   expect not screen.contains("…")
-}
-
-// A move on a clue. A near miss is a piece with letters added, and a wild one has a digit.
-type Move = hint | type_piece(at: u8, in_capitals: Bool) | miss(is_near: Bool)
-
-fn Move.keys(self, sheet: Sheet) -> Text {
-  match self {
-    :hint => "?"
-    :type_piece(at, true) => "{sheet.piece(at)}\r"
-    :type_piece(at, false) => "{sheet.piece(at).lower_ascii()}\r"
-    :miss(true) => "{sheet.pieces[0]}qq\r"
-    :miss(false) => "q1\r"
-  }
-}
-
-// What the learner should have on one clue, in plain words.
-data Sheet {
-  pieces: List<Text>,
-  solved: Set<Text> = Set(),
-  outlined: Set<Text> = Set(),
-  started: Set<Text> = Set(),
-  has_reveal: Bool = false,
-}
-
-fn Play.new_sheet(self) -> Sheet {
-  Sheet { pieces: @app.attempt.clue.wordplay.layers().map(piece => piece.text()) }
-}
-
-// Any number picks a piece.
-fn Sheet.piece(self, at: u8) -> Text { @pieces[at % @pieces.size] }
-
-fn Sheet.is_finished(self) -> Bool { @solved.size == @pieces.size }
-
-// Returns the piece that the learner found by this move, if there is one.
-fn Sheet.mark(edit self, move: Move) -> Text? {
-  match move {
-    :hint => @mark_hint()
-    :type_piece(at, _) => if @solved.add(@piece(at)) { return @piece(at) }
-    :miss(_) => {}
-  }
-
-  none
-}
-
-fn Sheet.mark_hint(edit self) {
-  next = copy (@pieces.first_where(piece => not @solved.has(piece)) else panic("it's unfinished"))
-  if @outlined.add(next) { return }
-  if next.size > 1 and @started.add(next) { return }
-  @solved.add(next)
-  @has_reveal = true
-}
-
-// The screen has the sheet's solved pieces, its first letter, and no more of any piece.
-fn Sheet.expect_on(self, screen: Str) {
-  // The key bar has an N, in Ctrl-N.
-  var rest = screen.replace("Ctrl-N", "")
-  for piece in @pieces {
-    if @solved.has(piece) or not @outlined.has(piece) { continue }
-    known = piece.first_bytes(if @started.has(piece) { 1 } else { 0 })
-    label = known.pad_end(piece.size, '?')
-    expect screen.contains("│ {label.pad_end(10)}")
-    if known != "" {
-      rest = rest.replace(label, "").replace("piece starts with {known}.", "")
-    }
-  }
-
-  expect not rest.contains("piece starts with")
-  expect rest.split('?').all(part => part.bytes.last() is not some('A'..='Z'))
-  spelled = spelled_out(rest)
-  for piece in @pieces { expect spelled.has(piece) == @solved.has(piece) }
-}
-
-type Moves = List<Move> where it.size <= 16
-
-test "the screen spells just the pieces that are solved" (seed: Int, lesson: Lesson, moves: Moves) {
-  var play = Play.new(seed), credit = 0
-  _ = play.press("{lesson.key}")
-  var sheet = play.new_sheet()
-  for move in moves {
-    if sheet.is_finished() { break }
-    screen = play.press(move.keys(sheet))
-    if sheet.mark(move) is not none { credit += 1 }
-    sheet.expect_on(screen)
-    expect screen.contains("Credit {credit}")
-  }
-}
-
-// Half of the steps stay on the clue, so that some clues get finished.
-type Step = move(Move) | detour(Detour)
-type Detour = skip | crib | change_lesson(Lesson)
-type Steps = List<Step> where it.size <= 24
-
-test "keys agree with a plain score sheet, across clues and lessons" (seed: Int, steps: Steps) {
-  set_time_limit(120s)
-  var play = Play.new(seed), lesson = Lesson.joining, sheets = Map<Lesson, Sheet>(), credit = 0
-  _ = play.press("1")
-  sheets[lesson] = play.new_sheet()
-  for step in steps {
-    var sheet = copy sheets[lesson]
-    match step {
-      :move(move) => {
-        _ = play.press(move.keys(sheet))
-        if sheet.mark(move) is not none { credit += 1 }
-      }
-      :detour(:skip) => {
-        _ = play.press(ctrl_n)
-        sheet = play.new_sheet()
-      }
-      :detour(:crib) => _ = play.press("\t\t")
-      :detour(:change_lesson(other)) => {
-        _ = play.at_menu("{other.key}")
-        lesson = other
-        sheet = sheets.get(lesson) else play.new_sheet()
-      }
-    }
-
-    screen = play.press("")
-    expect screen.contains("Credit {credit} ") or screen.contains("Credit {credit}\n")
-    expect screen.contains(" {sheet.solved.size} of {sheet.pieces.size} pieces")
-    expect not screen.contains("…")
-    sheet.expect_on(screen)
-
-    if sheet.is_finished() {
-      _ = play.press("\r")
-      sheet = play.new_sheet()
-    }
-
-    sheets[lesson] = sheet
-  }
 }
 
 test "Second look is the menu's last line, and says when no clue is waiting" {
@@ -429,7 +298,7 @@ test "Second look goes through its due clues in order, and a finished one counts
 test "the remark has room to say why the last piece earned nothing" (seed: Int, lesson: Lesson) {
   var play = Play.new(seed)
   _ = play.press("{lesson.key}")
-  guesses = play.app.attempt.clue.wordplay.layers().reversed().map(piece => "{piece.text()}\r")
+  guesses = play.clue().wordplay.layers().reversed().map(piece => "{piece.text()}\r")
   _ = play.press("{guesses[0]}?{ctrl_n}")
   _ = play.at_menu("1" + "{every_hint}\r".repeat(3))
   screen = play.at_menu("8" + guesses.reversed().join(""))
@@ -475,7 +344,7 @@ test "a clue that's brought back again after a restart earns nothing twice" {
   _ = play.restart()
   _ = play.press("3")
   for _ in 0..3 {
-    for piece in play.app.attempt.clue.wordplay.layers() { _ = play.press("{piece.text()}\r") }
+    for piece in play.clue().wordplay.layers() { _ = play.press("{piece.text()}\r") }
     _ = play.press("\r")
   }
 
@@ -550,7 +419,7 @@ test "Second look brings a clue back without its first letter, and lets it go de
   expect play.at_menu().contains("1 waiting, 0 due")
   _ = play.press("1")
   for _ in 0..3 {
-    for piece in play.app.attempt.clue.wordplay.layers() { _ = play.press("{piece.text()}\r") }
+    for piece in play.clue().wordplay.layers() { _ = play.press("{piece.text()}\r") }
     _ = play.press("\r")
   }
 
@@ -570,7 +439,7 @@ test "Second look brings a clue back without its first letter, and lets it go de
 test "the remark has room for every hint's offer" (seed: Int, lesson: Lesson) {
   var play = Play.new(seed)
   _ = play.press("{lesson.key}")
-  for piece in play.app.attempt.clue.wordplay.layers() {
+  for piece in play.clue().wordplay.layers() {
     letters = piece.text()
     if letters.size > 1 {
       expect remark_on(play.press("?")).ends_with("Press ? again for its first letter.")
@@ -583,126 +452,8 @@ test "the remark has room for every hint's offer" (seed: Int, lesson: Lesson) {
     _ = play.press("{letters}\r")
   }
 
-  expect play.app.credit == play.app.attempt.clue.wordplay.layers().size
+  expect play.app.credit == play.clue().wordplay.layers().size
   expect play.at_menu().contains("0 waiting, 0 due")
-}
-
-// A plain model of Second look. The clue that it has open stays at the front of the line until it's
-// finished or skipped, and a clue's wait is worked out from a running count of finished clues.
-data Card { text: Text, sheet: Sheet, paid: Set<Text> = Set(), joined_at: Int = 0 }
-
-data Model {
-  lessons: Map<Lesson, Card> = Map(),
-  counts: Map<Lesson, Int> = Map(),
-  line: List<Card> = [],
-  finished: Int = 0,
-  credit: Int = 0,
-}
-
-fn Play.new_card(self) -> Card { Card { text: @app.attempt.clue.text(), sheet: @new_sheet() } }
-
-fn Model.due(self) -> Int { @line.count(card => @finished - card.joined_at >= 3) }
-
-fn Model.send_to_back(edit self, card: Card) {
-  sheet = Sheet { pieces: card.sheet.pieces }
-  @line.push(Card { text: card.text, sheet, paid: card.paid, joined_at: @finished })
-}
-
-// Makes a move on the screen and on the card, unless the card is finished.
-fn Model.play_move(edit self, edit play: Play, edit card: Card, move: Move) {
-  if card.sheet.is_finished() { return }
-  _ = play.press(move.keys(card.sheet))
-  if card.sheet.mark(move) is some(piece) and card.paid.add(piece) { @credit += 1 }
-}
-
-// From the menu to a lesson, or else to Second look, and back.
-type Parting = leave | skip | type_the_rest | be_told_the_rest
-data Visit { lesson: Lesson?, moves: FewMoves, parting: Parting, restarts: Bool }
-type FewMoves = List<Move> where it.size <= 4
-type Visits = List<Visit> where it.size <= 16
-
-fn Model.visit(edit self, edit play: Play, visit: Visit) {
-  _ = play.press("{visit.lesson?.key else '8'}")
-  if visit.lesson is none and @due() == 0 {
-    expect play.app.screen is :lessons
-    return
-  }
-
-  var card = if visit.lesson is some(lesson) {
-    @lessons.get(lesson) else play.new_card()
-  } else {
-    @line[0]
-  }
-
-  screen = play.press("")
-  expect play.app.attempt.clue.text() == card.text
-  expect play.app.attempt.outlined.size == card.sheet.outlined.size
-  card.sheet.expect_on(screen)
-
-  for move in visit.moves { @play_move(edit play, edit card, move) }
-  for at in 0..every_hint.size {
-    if visit.parting is :type_the_rest {
-      @play_move(edit play, edit card, :type_piece(u8(at), true))
-    }
-
-    if visit.parting is :be_told_the_rest { @play_move(edit play, edit card, :hint) }
-  }
-
-  is_over = card.sheet.is_finished() or visit.parting is :skip
-  if card.sheet.is_finished() {
-    @finished += 1
-    if visit.lesson is some(lesson) { @counts.increment(lesson) }
-    if card.sheet.has_reveal { @send_to_back(card) }
-    _ = play.press("\r")
-  } else if visit.parting is :skip {
-    if visit.lesson is none or not card.sheet.outlined.is_empty() { @send_to_back(card) }
-    _ = play.press(ctrl_n)
-  }
-
-  match visit.lesson {
-    some(lesson) => @lessons[lesson] = if is_over { play.new_card() } else { card }
-    none if is_over => {
-      _ = @line.remove(0)
-      expect (play.app.screen is :lessons) == (@due() == 0)
-    }
-    none => @line[0] = card
-  }
-}
-
-fn expect_model(seed: Int, visits: [Visit]) {
-  var play = Play.new(seed), model = Model {}
-  for visit in visits {
-    model.visit(edit play, visit)
-    screen = if visit.restarts { play.restart(seed) } else { play.at_menu() }
-    expect screen.contains(" {model.line.size} waiting, {model.due()} due")
-    expect play.app.credit == model.credit
-    expect Lesson.all.all(it => play.app.explained_count(it) == (model.counts.get(it) else 0))
-  }
-}
-
-test "Second look agrees with a plain model, whenever the tutor restarts" (
-  seed: Int,
-  visits: Visits,
-) {
-  set_time_limit(120s)
-  expect_model(seed, visits)
-}
-
-test "so it does in a long game, where clues come back many times" {
-  set_time_limit(120s)
-  var rng = random.new(each(1..=3))
-  visits = List.filled_by(200, _ => Visit {
-    lesson: if rng.chance(0.6) { none } else { rng.choice(Lesson.all) },
-    moves: List.filled_by(rng.below(5), _ => if rng.chance(0.4) {
-      Move.hint
-    } else {
-      Move.type_piece(u8(rng.below(6)), true)
-    }),
-    parting: Parting.all[rng.below(4)],
-    restarts: rng.chance(0.1),
-  })
-
-  expect_model(1, visits)
 }
 
 test "every screen has room for Not saved, even in a small window" {

@@ -1,6 +1,7 @@
 // Plays the tutor's screens with no terminal and no file, and reads what they show.
 import extra/term_ui as ui
 import ../app { App }
+import ../clue { Clue }
 import ../progress
 import ../view
 import ./keys { boat, crate, ctrl_n, escape, tablet }
@@ -17,6 +18,8 @@ pub fn Play.press(edit self, keys: Str) -> Text {
   @session.send_keys(keys)
   @session.render((edit provider) => with ui.View = edit provider { view.show(edit @app) }).text()
 }
+
+pub fn Play.clue(self) -> Clue { @app.attempt.clue }
 
 // Goes to the menu from a clue, and types these keys.
 pub fn Play.at_menu(edit self, keys: Str = "") -> Text {
