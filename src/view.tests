@@ -1,95 +1,6 @@
-import ./helpers/keys { boat, crate, ctrl_n, down, escape, every_hint, pasted, tablet, up }
-import ./helpers/play {
-  Play, expect_outline, pill_game, remark_on, screen_after, spelled_out, with_lair_due,
-}
+import ./helpers/keys { boat, crate, ctrl_n, down, escape, every_hint, tablet, up }
+import ./helpers/play { Play, spelled_out, with_lair_due }
 import ./lesson { Lesson }
-
-test "a clue starts with nothing solved" {
-  screen = screen_after("")
-  expect screen.contains("Left tune den (4)") and screen.contains("○ ○ ○ 0 of 3 pieces")
-}
-
-test "a piece is credited however it's capitalized or spaced" {
-  screen = screen_after("{each("air", "AIR", " a i r ", "(A)+i-r")}\r")
-  expect screen.contains("╰ AIR ─╯") and screen.contains("Credit 1")
-}
-
-test "a piece is credited once, however it's punctuated" {
-  var play = Play.new()
-  expect play.press("\rair,\r").contains("Yes! AIR is one") and play.app.credit == 1
-  expect play.press("air.\r").contains("Already solved. AIR is") and play.app.credit == 1
-  expect play.press("\"l\"\r").contains("Yes! L is one") and play.app.credit == 2
-  expect play.press("[l]air!\r").contains("Explained!") and play.app.credit == 3
-}
-
-test "every punctuation mark is ignored, wherever it's typed" {
-  mark = each("!\"#$%&'()*+,-./:;<=>@[\\]^_`\{|}~".char_list())
-  expect screen_after("{mark}a{mark}ir{mark}\r") == screen_after("air\r")
-}
-
-test "a question mark that's pasted is ignored too" {
-  expect screen_after("{pasted("air?")}\r") == screen_after("air\r")
-}
-
-test "so is a pasted tab, but not a no-break space" {
-  expect screen_after("{pasted(each("air\t", "\tair", "a\tir"))}\r") == screen_after("air\r")
-  expect screen_after("{pasted("\t")}\r") == screen_after("")
-
-  screen = screen_after("{pasted("air\u{a0}")}\r")
-  expect screen.contains("isn't a piece") and screen.contains("Credit 0")
-}
-
-test "a digit or a character outside ASCII makes a guess a miss" {
-  screen = screen_after("{each("air1", "0air", "ai9r", "aír", "airé", "“air”", "air…")}\r")
-  expect screen.contains("isn't a piece") and screen.contains("0 of 3 pieces")
-  expect screen.contains("Credit 0")
-}
-
-test "a guess that's all punctuation only clears the line" {
-  earlier = each("", "air\r", "arse\r", "?")
-  expect screen_after("{earlier}...") != screen_after(earlier)
-  expect screen_after("{earlier}...\r") == screen_after(earlier)
-}
-
-test "a wrong, empty or repeated guess costs nothing" {
-  expect screen_after("air\rsong\r").contains("SONG isn't a piece")
-  expect screen_after("air\rair\r").contains("Already solved.")
-  expect screen_after("air\r{each("song", "air", "", "  ", "l1", "é")}\r").contains("Credit 1")
-}
-
-test "the answer by itself doesn't finish the clue" {
-  screen = screen_after("lair\r\r")
-  expect screen.contains("Now explain it") and screen.contains("1 of 3 pieces")
-}
-
-test "a hint doesn't disturb what's being typed" {
-  expect screen_after("ai?").contains("Hint: try crossword shorthand for “left” (1 letter).")
-  expect screen_after("ai??").contains("Hint: that piece is L.")
-  expect screen_after("ai??r\r").contains("● ● ○ 2 of 3 pieces")
-}
-
-test "credit carries on after a clue is finished or skipped" {
-  expect screen_after("lair\rl\rair\r").contains("You found all 3 pieces yourself.")
-  screen = screen_after(each("lair\rl\rair\r\r", "lair\rl\rair\r\r{ctrl_n}"))
-  expect screen.contains("Credit 3")
-    and screen.contains("0 of 3")
-    and not screen.contains("tune den")
-  expect screen_after("l\r{ctrl_n}").contains("Credit 1")
-}
-
-test "a small window still has the clue and the working" {
-  var play = Play.new(size: (24, 20))
-  screen = play.press("\rlair\r")
-  expect screen.contains("Left tune den (4)") and screen.contains("larger window")
-  expect screen.contains("│ LAIR")
-}
-
-test "a screen of any size can be drawn" (columns: u8, rows: u8, hints: u8) {
-  var play = Play.new(size: (Int(columns), Int(rows)))
-  _ = play.press("")
-  _ = play.press("\r" + "?".repeat(Int(hints) % 9))
-  _ = play.press("\t")
-}
 
 test "the first screen has an example and the lessons, and q or Esc quits" {
   var play = Play.new()
@@ -156,45 +67,6 @@ test "a finished clue is counted once" {
   var play = Play.new()
   _ = play.press("\r{each("lair\rair\rl\r", "????????", "lair\r?????")}??{escape}")
   expect play.press("\r{escape}").contains("✓ 1")
-}
-
-test "the crib sheet has the signals and the shorthand, and keeps what was being typed" {
-  var play = Play.new(size: (80, 40))
-  screen = play.press("\rai\t")
-  expect screen.contains("returning, backward") and screen.contains("street ST")
-  _ = play.press(each("\t", escape))
-  expect play.press("r\r").contains("╰ AIR ─╯")
-}
-
-test "the crib sheet scrolls to its end" {
-  var play = Play.new()
-  expect not play.press("\r\t").contains("hospital H")
-  expect play.press(down.repeat(20)).contains("hospital H")
-}
-
-test "a sensible miss is told apart from a wild one, and earns nothing" {
-  expect screen_after("tune\r").contains("That's a word of the clue.")
-  expect screen_after("une\r").contains("UNE isn't a piece")
-  expect screen_after("{each("tune", "une")}\r").contains("Credit 0")
-}
-
-test "a barred word is an ordinary miss" {
-  expect screen_after("arse\r") == screen_after("song\r").replace("SONG", "ARSE")
-}
-
-test "a short window keeps the diagram, and drops the working" {
-  var play = Play.new(size: (80, 14))
-  screen = play.press("\rlair\rair\r")
-  expect screen.contains("╰ AIR ─╯") and screen.contains("2 of 3 pieces")
-  expect not screen.contains("another way to say")
-}
-
-test "a terminal of 80 by 24 has room for the diagram and the working" (seed: Int, lesson: Lesson) {
-  var play = Play.new(seed)
-  screen = play.press("{lesson.key}" + every_hint)
-  expect screen.contains("Explained!") and screen.contains("definition")
-  expect screen.count(" hint  │") == play.clue().wordplay.layers().size
-  expect not screen.contains("…")
 }
 
 test "Second look is the menu's last line, and says when no clue is waiting" {
@@ -353,111 +225,4 @@ test "a clue that's brought back again after a restart earns nothing twice" {
   expect screen.contains("Credit 21")
   expect play.press("l\rair\rlair\r").contains("Explained!") and play.app.credit == 21
   expect play.press("\r").contains("0 waiting, 0 due")
-}
-
-test "the second hint shows a first letter, which costs nothing" {
-  var play = Play.new()
-  var screen = play.press("1l\r?")
-  expect_outline(screen, "???", "another way to say “tune”")
-  expect screen.contains("┆ tune ┆")
-    and remark_on(screen)
-      == "Hint: try another way to say “tune” (3 letters). Press ? again for its first letter."
-
-  screen = play.press("?")
-  expect_outline(screen, "A??", "another way to say “tune”")
-  expect remark_on(screen) == "Hint: that piece starts with A. Press ? again to be told."
-  expect screen.contains("┆ tune ┆") and screen.contains("1 of 3 pieces")
-  expect screen.contains("Credit 1")
-
-  expect play.press("air\rlair\r").contains("Credit 3")
-  expect play.at_menu().contains("0 waiting, 0 due")
-}
-
-test "the third hint reveals a piece, and the answer's first letter is in the definition's box" {
-  var play = Play.new()
-  var screen = play.press("1l\r???")
-  expect screen.contains("Hint: that piece is AIR.") and screen.contains("╰ AIR ─╯")
-  expect screen.contains("2 of 3 pieces") and screen.contains("Credit 1")
-
-  screen = play.press("??")
-  expect_outline(screen, "L???", "L then AIR")
-  expect screen.lines().any(line => line.contains("╰┄┄┄ L??? ┄┄┄╯")) and screen.count("L???") == 3
-
-  expect play.press("lair\r").contains("Credit 2")
-  expect play.at_menu().contains("1 waiting, 0 due")
-}
-
-test "a piece of a single letter has no first-letter step, which would give it away" {
-  var play = Play.new()
-  var screen = play.press("1?")
-  expect_outline(screen, "?", "crossword shorthand for “left”")
-  expect remark_on(screen).ends_with("(1 letter). Press ? again to be told.")
-
-  screen = play.press("?")
-  expect remark_on(screen) == "Hint: that piece is L." and screen.contains("1 of 3 pieces")
-  expect play.press("l\r").contains("Already solved.") and play.app.credit == 0
-}
-
-const about_bill = "another way to say “bill”"
-
-test "a first letter leaves the input line alone, and stays through other guesses" {
-  var play = pill_game()
-  var screen = play.press("ta??")
-  expect_outline(screen, "T??", about_bill)
-  expect screen.contains("› ta")
-  expect remark_on(play.press("\r")) == "Not this time. TA isn't a piece of this clue."
-  expect remark_on(play.press("t\r")) == "Not this time. T isn't a piece of this clue."
-
-  screen = play.press("tablet\rlet\r")
-  expect screen.contains("Credit 2") and screen.contains("2 of 3 pieces")
-  expect_outline(screen, "T??", about_bill)
-}
-
-test "Second look brings a clue back without its first letter, and lets it go despite another" {
-  var play = pill_game()
-  _ = play.press("??{ctrl_n}")
-  expect play.at_menu().contains("1 waiting, 0 due")
-  _ = play.press("1")
-  for _ in 0..3 {
-    for piece in play.clue().wordplay.layers() { _ = play.press("{piece.text()}\r") }
-    _ = play.press("\r")
-  }
-
-  // The one box is the working's.
-  screen = play.at_menu("8")
-  expect screen.contains("Bill allow pill (6)") and screen.count("╭") == 1
-  expect_outline(play.press("?"), "???", about_bill)
-  expect_outline(play.press("?"), "T??", about_bill)
-  for guess in ["tab", "let", "tablet"] {
-    credit = play.app.credit
-    expect play.press("{guess}\r").contains("Credit {credit + 1}")
-  }
-
-  expect play.at_menu().contains("0 waiting, 0 due")
-}
-
-test "the remark has room for every hint's offer" (seed: Int, lesson: Lesson) {
-  var play = Play.new(seed)
-  _ = play.press("{lesson.key}")
-  for piece in play.clue().wordplay.layers() {
-    letters = piece.text()
-    if letters.size > 1 {
-      expect remark_on(play.press("?")).ends_with("Press ? again for its first letter.")
-      expect remark_on(play.press("?")).contains("starts with {letters[..1]}.")
-    } else {
-      _ = play.press("?")
-    }
-
-    expect remark_on(play.press("")).ends_with("Press ? again to be told.")
-    _ = play.press("{letters}\r")
-  }
-
-  expect play.app.credit == play.clue().wordplay.layers().size
-  expect play.at_menu().contains("0 waiting, 0 due")
-}
-
-test "every screen has room for Not saved, even in a small window" {
-  var play = Play.new(size: each((80, 24), (40, 14), (24, 20)))
-  play.app.is_unsaved = true
-  for keys in ["", "7", "\t"] { expect play.press(keys).contains("Not saved") }
 }

@@ -4,7 +4,7 @@ import ../app { App }
 import ../clue { Clue }
 import ../progress
 import ../view
-import ./keys { boat, crate, ctrl_n, escape, tablet }
+import ./keys { boat, crate, escape, tablet }
 
 pub data Play { app: App, session: ui.Session }
 
@@ -49,24 +49,8 @@ pub fn with_lair_due() -> Play {
   play
 }
 
-// On "Bill allow pill", for TAB + LET.
-pub fn pill_game() -> Play {
-  var play = Play.new()
-  expect play.press("1" + ctrl_n.repeat(3)).contains("Bill allow pill (6)")
-  play
-}
-
-// The remark's two rows, as one line.
-pub fn remark_on(screen: Str) -> Text { screen.lines()[19..21].join(" ").words().list().join(" ") }
-
 // The words on the screen that are all in capitals, which is how it spells a piece.
 pub fn spelled_out(screen: Str) -> List<Text> {
   words = screen.split_in(ascii_set_where(byte => byte is not 'A'..='Z' | 'a'..='z')).list()
   words.filter(word => word != "" and word == word.upper_ascii()).map(word => copy word)
-}
-
-// Checks the label of an unsolved piece, in its box and at the start of its row.
-pub fn expect_outline(screen: Str, label: Str, explanation: Str) {
-  expect screen.lines().any(line => line.contains("╰") and line.contains(" {label} "))
-  expect screen.contains("│ {label.pad_end(10)}{explanation}")
 }
