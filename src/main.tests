@@ -2,6 +2,7 @@
 import sockets { FakeSignals }
 import system { FakeEnv, FakeLog, FakeStdin, FakeStdout }
 import unix { FakeTerminal }
+import ./helpers/keys { ctrl_c, escape }
 
 with Env = FakeEnv.new(),
   Log = FakeLog.new(),
@@ -14,15 +15,15 @@ test "Esc quits, and the terminal is put back" {
   // If the key were lost, the program would rightly keep running.
   run_as_written()
   Stdin.after(1s, "\r?")
-  Stdin.after(2s, "\x1b")
-  Stdin.after(3s, "\x1b")
+  Stdin.after(2s, escape)
+  Stdin.after(3s, escape)
   expect main() == 0 and Terminal.mode is :normal
   expect Stdout.out.contains("Hint:")
 }
 
 test "Ctrl-C isn't a success" {
   run_as_written()
-  Stdin.after(1s, "\x03")
+  Stdin.after(1s, ctrl_c)
   expect main() == 130
 }
 
@@ -42,6 +43,6 @@ test "--seed chooses the clues" {
   run_as_written()
   Env.arguments = ["--seed", "1"]
   Stdin.after(1s, "\rlair\r")
-  Stdin.after(2s, "\x03")
+  Stdin.after(2s, ctrl_c)
   expect main() == 130 and Stdout.out.contains("That's the answer!")
 }

@@ -1,41 +1,30 @@
-// These tests run the real main on a simulated machine, which can have several tutors at once.
+// What the real main reads, saves, refuses and says, on a simulated machine.
 import codec
 import io
 import sim
 import system
-import unix
-import extra/tui
-import server/scenarios {
-  HostProcess, becomes_true, main_host, read_file_bytes, start_command, write_file,
-}
+import server/scenarios { main_host, read_file_bytes, start_command, write_file }
+import ./helpers/keys { ctrl_n, escape, every_hint }
+import ./helpers/tutor { exits, fresh, fresh_game, launch, leave, press, screen }
 import ./main
 import ./reader
 
-const fresh = "--seed 4392 --progress mine"
+const home_file = "/home/ann/.cryptic-progress"
+const in_folder = "--seed 4392 --progress folder/mine"
 
-fn screen(tutor: HostProcess) -> Text {
-  var pane = tui.Pane.new(80, 24, 0)
-  _ = pane.push(tutor.terminal_output().bytes)
-  pane.frame(0).text()
-}
+fn saved_bytes() -> List<u8> { read_file_bytes("mine") else panic("it was saved") }
 
-// Types the keys, and returns the screen once the tutor has dealt with them.
-fn press(tutor: HostProcess, keys: Str) -> Text {
-  tutor.type_text(keys)
-  scenarios.wait(1s)
-  screen(tutor)
-}
+fn credit_in(file: Str) -> Int? { progress.decode(try read_file_bytes(file))?.credit }
 
-fn launch(arguments: Str) -> HostProcess {
-  tutor = start_command(arguments, has_terminal: true)
-  expect becomes_true(1s, () => screen(tutor).contains("Second look"))
-  tutor
-}
+fn set_free_bytes(count: Int) { main_host().edit_disk(disk => disk.free_bytes = count) }
 
-fn stop(tutor: HostProcess) {
-  _ = press(tutor, "\x03")
-  expect tutor.exit_code() == 130
-}
+fn disk_changes() -> Int { main_host().edit_disk(disk => disk.changes_tried) }
+
+fn rename(from: Path, to: Path) { main_host().run_function(() => io.rename(from, to)) }
+
+fn working_folder() -> List<Text> { main_host().run_function(() => io.list_names(".")) }
+
+fn not_saved_in(file: Str) -> Text { "cryptic: progress was not saved in {file}\n" }
 
 fn expect_refusal(arguments: Str, file: Str, reason: Str) {
   before = read_file_bytes(file)
@@ -49,8 +38,7 @@ test "a tutor that's killed has saved every move, but not a half-typed guess" wi
   scenarios.run(main.main, autostart: false, () => {
     first = launch(fresh)
     expect press(first, "1air\r?la").contains("› la")
-    first.signal(:kill)
-    _ = first.wait_for_exit(1s)
+    leave(first, :signal(:kill))
 
     second = launch("--progress mine")
     expect screen(second).contains("Credit 1") and not screen(second).contains("Not saved")
@@ -64,13 +52,12 @@ test "a tutor that's killed has saved every move, but not a half-typed guess" wi
 test "a first letter stays through other lessons and a kill" with scenarios {
   scenarios.run(main.main, autostart: false, () => {
     first = launch(fresh)
-    for keys in ["1\x0e\x0e\x0eta??\rt\rtablet\rlet\r", "\x1b", "2", "\x1b"] {
+    for keys in ["1{ctrl_n}{ctrl_n}{ctrl_n}ta??\rt\rtablet\rlet\r", escape, "2", escape] {
       _ = press(first, keys)
     }
 
     expect press(first, "1").contains("╰ T?? ┄╯")
-    first.signal(:kill)
-    _ = first.wait_for_exit(1s)
+    leave(first, :signal(:kill))
 
     second = launch("--progress mine")
     expect press(second, "1").contains("╰ T?? ┄╯")
@@ -78,13 +65,13 @@ test "a first letter stays through other lessons and a kill" with scenarios {
     expect shown.contains("╰ TAB ─╯")
       and shown.contains("Explained!")
       and shown.contains("Credit 2")
-    expect press(second, "\x1b").contains("1 waiting")
+    expect press(second, escape).contains("1 waiting")
   })
 }
 
 test "a file that isn't whole progress is refused, and left as it was" with scenarios {
   scenarios.run(main.main, autostart: false, () => {
-    stop(launch(fresh))
+    leave(launch(fresh), :ctrl_c)
     good = read_file_bytes("mine") else panic("it was saved")
     write_file("mine", each(copy "hello".bytes, List<u8>(), copy good[..good.size / 2]))
     expect_refusal(each(fresh, "--progress mine"), "mine", "isn't this tutor's progress")
@@ -108,8 +95,8 @@ test "a file that's in use is refused, and its tutor and one beside it play on" 
     expect press(first, "1air\r").contains("Credit 1")
     expect_refusal(fresh, "mine", "in use")
 
-    stop(first)
-    stop(beside)
+    leave(first, :ctrl_c)
+    leave(beside, :ctrl_c)
     expect screen(launch(fresh)).contains("Credit 1")
     expect screen(launch("--progress yours")).contains("Credit 2")
   })
@@ -117,7 +104,7 @@ test "a file that's in use is refused, and its tutor and one beside it play on" 
 
 test "of tutors that start on one file at the same time, just one plays" with scenarios {
   scenarios.run(main.main, autostart: false, () => {
-    if each(false, true) { stop(launch(fresh)) }
+    if each(false, true) { leave(launch(fresh), :ctrl_c) }
     simulate(only: [], () => {
       tutors = List.filled_by(3, _ => start_command(fresh, has_terminal: true))
       scenarios.wait(5s)
@@ -128,8 +115,6 @@ test "of tutors that start on one file at the same time, just one plays" with sc
   })
 }
 
-const home_file = "/home/ann/.cryptic-progress"
-
 test "progress is kept in the home folder, unless there's only a seed" with scenarios {
   files: [(Str, [u8]); 1] = [(home_file, "hello")]
   scenarios.run(main.main, autostart: false, settings: ["HOME=/home/ann"], files: files, () => {
@@ -137,13 +122,13 @@ test "progress is kept in the home folder, unless there's only a seed" with scen
     seeded = launch("--seed 4392")
     expect press(seeded, "1").contains("Left tune den (4)")
     expect not press(seeded, "air\r").contains("Not saved")
-    stop(seeded)
+    leave(seeded, :ctrl_c)
     expect scenarios.read_file(home_file) == "hello"
 
     scenarios.remove_file(home_file)
     first = launch("")
-    expect press(first, "4" + "?".repeat(18)).contains("Explained!")
-    stop(first)
+    expect press(first, "4{every_hint}").contains("Explained!")
+    leave(first, :ctrl_c)
     expect press(launch(""), "\r").contains("Explained!")
   })
 }
@@ -153,50 +138,30 @@ test "with no home folder, every screen says that nothing is saved" with scenari
   scenarios.run(main.main, autostart: false, settings: [setting], () => {
     tutor = launch("")
     for keys in ["", "7", "??", "\t"] { expect press(tutor, keys).contains("Not saved") }
-    stop(tutor)
+    leave(tutor, :ctrl_c)
   })
 }
-
-fn set_free_bytes(count: Int) { main_host().edit_disk(disk => disk.free_bytes = count) }
 
 test "after a failed save, every screen says so until one succeeds" with scenarios {
   scenarios.run(main.main, autostart: false, () => {
     tutor = launch(fresh)
     set_free_bytes(0)
-    for keys in ["1air\r", "\t", "\t", "\x1b", "1"] {
+    for keys in ["1air\r", "\t", "\t", escape, "1"] {
       expect press(tutor, keys).contains("Not saved")
     }
 
     set_free_bytes(1_000_000)
     if each(true, false) { expect not press(tutor, "?").contains("Not saved") }
-    stop(tutor)
+    leave(tutor, :ctrl_c)
     expect screen(launch(fresh)).contains("Credit 1")
   })
 }
-
-fn saved_bytes() -> List<u8> { read_file_bytes("mine") else panic("it was saved") }
-
-// Starts a fresh game, and opens "Left tune den".
-fn fresh_game(arguments: Str = fresh) -> HostProcess {
-  tutor = launch(arguments)
-  expect press(tutor, "1").contains("Left tune den (4)")
-  tutor
-}
-
-// Quits from a clue.
-fn quit(tutor: HostProcess) {
-  _ = press(tutor, "\x1b")
-  _ = press(tutor, "q")
-  expect tutor.exit_code() == 0
-}
-
-fn not_saved_in(file: Str) -> Text { "cryptic: progress was not saved in {file}\n" }
 
 test "a backup that's copied over the file during play is kept" with scenarios {
   scenarios.run(main.main, autostart: false, () => {
     earlier = fresh_game()
     _ = press(earlier, "l\rair\rlair\r")
-    quit(earlier)
+    leave(earlier, :quit)
     backup = saved_bytes()
     scenarios.remove_file("mine")
 
@@ -204,7 +169,7 @@ test "a backup that's copied over the file during play is kept" with scenarios {
     write_file("mine", backup)
     shown = press(tutor, "l\r")
     expect shown.contains("Credit 1") and shown.contains("Not saved")
-    quit(tutor)
+    leave(tutor, :quit)
     expect saved_bytes() == backup and tutor.stderr() == not_saved_in("mine")
 
     menu = screen(launch(fresh))
@@ -226,7 +191,7 @@ test "so is anything else that's written there, and saving resumes once it's gon
 
     scenarios.remove_file("mine")
     expect not press(tutor, "air\r").contains("Not saved")
-    quit(tutor)
+    leave(tutor, :quit)
     expect tutor.stderr() == "" and screen(launch(fresh)).contains("Credit 2")
   })
 }
@@ -237,13 +202,11 @@ test "a copy of what was last saved is no change" with scenarios {
     _ = press(tutor, "l\r")
     write_file("mine", saved_bytes())
     _ = press(tutor, "air\r")
-    quit(tutor)
+    leave(tutor, :quit)
     expect not tutor.terminal_output().contains("Not saved") and tutor.stderr() == ""
     expect screen(launch(fresh)).contains("Credit 2")
   })
 }
-
-fn disk_changes() -> Int { main_host().edit_disk(disk => disk.changes_tried) }
 
 test "a write during a save is kept, unless only the rename was left to do" with scenarios {
   set_time_limit(120s)
@@ -270,28 +233,6 @@ test "a write during a save is kept, unless only the rename was left to do" with
   })
 }
 
-type Exit = quit | ctrl_c | signal(unix.SignalKind)
-
-const exits = [Exit.quit, :ctrl_c, :signal(:term), :signal(:hup), :signal(:int), :signal(:quit)]
-
-// Leaves from a clue, and returns what the tutor printed on standard error.
-fn leave(tutor: HostProcess, exit: Exit) -> Text {
-  match exit {
-    :quit => quit(tutor)
-    :ctrl_c => stop(tutor)
-    :signal(kind) => {
-      tutor.signal(kind)
-      expect tutor.wait_for_exit(1s) == Int(kind.exit_code())
-    }
-  }
-
-  tutor.stderr()
-}
-
-fn rename(from: Path, to: Path) { main_host().run_function(() => io.rename(from, to)) }
-
-const in_folder = "--seed 4392 --progress folder/mine"
-
 test "leaving says so if the last try at saving fails" with scenarios {
   scenarios.run(main.main, autostart: false, files: [("folder/other", "")], () => {
     tutor = fresh_game(in_folder)
@@ -300,9 +241,11 @@ test "leaving says so if the last try at saving fails" with scenarios {
     expect press(tutor, "air\r").contains("Not saved")
     if each(false, true) {
       rename("moved", "folder")
-      expect leave(tutor, each(exits)) == "" and screen(launch(in_folder)).contains("Credit 2")
+      leave(tutor, each(exits))
+      expect tutor.stderr() == "" and screen(launch(in_folder)).contains("Credit 2")
     } else {
-      expect leave(tutor, each(exits)) == not_saved_in("folder/mine")
+      leave(tutor, each(exits))
+      expect tutor.stderr() == not_saved_in("folder/mine")
     }
   })
 }
@@ -312,9 +255,12 @@ test "leaving says so if there's no home folder, unless there's a seed" with sce
   scenarios.run(main.main, autostart: false, settings: [setting], () => {
     tutor = launch("")
     _ = press(tutor, "1")
-    expect leave(tutor, each(exits))
-      == "cryptic: progress was not saved, since there's no home folder\n"
-    expect leave(fresh_game("--seed 4392"), :quit) == ""
+    leave(tutor, each(exits))
+    expect tutor.stderr() == "cryptic: progress was not saved, since there's no home folder\n"
+
+    seeded = fresh_game("--seed 4392")
+    leave(seeded, :quit)
+    expect seeded.stderr() == ""
   })
 }
 
@@ -324,7 +270,8 @@ test "leaving names the home folder's file if that's what couldn't be saved" wit
     tutor = launch("")
     write_file(home_file, "my notes")
     _ = press(tutor, "1?")
-    expect leave(tutor, :quit) == not_saved_in(home_file)
+    leave(tutor, :quit)
+    expect tutor.stderr() == not_saved_in(home_file)
   })
 }
 
@@ -333,7 +280,8 @@ test "a file that's removed after the last move was saved stays removed" with sc
     tutor = fresh_game()
     _ = press(tutor, "l\r")
     scenarios.remove_file("mine")
-    expect leave(tutor, each(exits)) == "" and read_file_bytes("mine") is none
+    leave(tutor, each(exits))
+    expect tutor.stderr() == "" and read_file_bytes("mine") is none
   })
 }
 
@@ -342,8 +290,6 @@ const guesses = ["l", "air", "lair", "b", "oat", "boat", "c", "rate", "crate"]
 
 type Event = guess | fill_disk | free_disk | move_folder | overwrite | remove
 type Events = List<Event> where it.size <= 9
-
-fn credit_in(file: Str) -> Int? { progress.decode(try read_file_bytes(file))?.credit }
 
 test "however I leave, I'm told just if my last move was never saved" (
   events: Events,
@@ -372,9 +318,9 @@ test "however I leave, I'm told just if my last move was never saved" (
       }
     }
 
-    printed = leave(tutor, exits[exit_choice % exits.size])
+    leave(tutor, exits[exit_choice % exits.size])
     is_safe = was_saved or credit_in("folder/mine") == credit
-    expect printed == if is_safe { "" } else { not_saved_in("folder/mine") }
+    expect tutor.stderr() == if is_safe { "" } else { not_saved_in("folder/mine") }
   })
 }
 
@@ -396,8 +342,6 @@ test "a signal in the middle of a save loses nothing" with scenarios {
   })
 }
 
-fn working_folder() -> List<Text> { main_host().run_function(() => io.list_names(".")) }
-
 test "a file is saved under its own name, even if that isn't UTF-8" with scenarios {
   scenarios.run(main.main, autostart: false, () => {
     name = each(system.decode_file_name(['z', 'o', 0xeb]), "zoë")
@@ -406,7 +350,8 @@ test "a file is saved under its own name, even if that isn't UTF-8" with scenari
       tutor = launch("--seed 4392 --progress {name}")
       expect screen(tutor).contains("Credit {index}")
       expect not press(tutor, "1{guess}\r").contains("Not saved")
-      expect leave(tutor, :quit) == "" and credit_in(name) == index + 1
+      leave(tutor, :quit)
+      expect tutor.stderr() == "" and credit_in(name) == index + 1
       expect working_folder() == others + [name]
     }
   })
@@ -434,11 +379,11 @@ test "five runs with one seed skip 100 different answers" with scenarios {
       expect run == 0 or clue == left
       for _ in 0..20 {
         answers.add(answer_to(clue))
-        clue = clue_on(press(tutor, "\x0e"))
+        clue = clue_on(press(tutor, ctrl_n))
       }
 
       left = clue
-      stop(tutor)
+      leave(tutor, :ctrl_c)
     }
 
     expect answers.size == 100
@@ -464,14 +409,12 @@ const old_second_look = """
   VFJBTVBgYsBaMQQM
   """
 
-fn launch_on(file: Str) -> HostProcess {
-  write_file("mine", codec.from_base64(file) else panic("it's base64"))
-  launch("--progress mine")
-}
+fn from_base64(text: Str) -> List<u8> { codec.from_base64(text) else panic("it's base64") }
 
 test "an older tutor's file opens with its credit, pieces and outline" with scenarios {
   scenarios.run(main.main, autostart: false, () => {
-    tutor = launch_on(old_pill_game)
+    write_file("mine", from_base64(old_pill_game))
+    tutor = launch("--progress mine")
     expect screen(tutor).contains("Credit 1")
     shown = press(tutor, "1")
     expect shown.contains("┆ Bill ┆ │ allow │ pill (6)") and shown.contains("╰ ??? ┄╯")
@@ -485,12 +428,13 @@ test "an older tutor's file opens with its credit, pieces and outline" with scen
 
 test "an older tutor's file keeps its counts, its reveals and Second look" with scenarios {
   scenarios.run(main.main, autostart: false, () => {
-    tutor = launch_on(old_second_look)
+    write_file("mine", from_base64(old_second_look))
+    tutor = launch("--progress mine")
     expect ["Credit 12", "✓ 4", "1 waiting, 1 due"].all(text => screen(tutor).contains(text))
     shown = press(tutor, "1")
     expect shown.contains("1 of 3 pieces") and shown.count(" hint  │") == 2
 
-    _ = press(tutor, "\x1b")
+    _ = press(tutor, escape)
     expect press(tutor, "8").contains("│ Left │ ┆ tune ┆ den (4)")
     finished = press(tutor, "air\rlair\r")
     expect finished.contains("Explained!") and finished.contains("Credit 12")
