@@ -1,6 +1,5 @@
-import ./clue { Clue, Definition }
 import ./piece { Signal }
-import ./helpers/samples { after, start_after }
+import ./helpers/samples { after, clue_for, start_after }
 import ./stock { Device }
 
 // The middle of the screen, which has 78 columns and 17 rows in a window of 80 by 24.
@@ -12,15 +11,9 @@ fn drawn(attempt: Attempt, size: (Int, Int) = (78, 17)) -> Text {
   frame.text()
 }
 
-fn attempt_at(definition: Str, wordplay: Piece) -> Attempt {
-  clue = Clue.of(wordplay.letters, Definition { words: definition, side: :before }, wordplay)
-    else panic("its pieces all differ")
-  Attempt.new(clue)
-}
-
 test "the working names the whole of a long signal" {
   able = piece.behead(after("losing its head"), piece.stands_for("legend", "FABLE"))
-  var attempt = attempt_at("competent", able)
+  var attempt = Attempt.new(clue_for("competent", able))
   while attempt.hint() is not none {}
   expect drawn(attempt).contains("because of “losing its head”")
 }
@@ -47,7 +40,8 @@ fn longest_wordplay(device: Device, signal: Signal) -> Piece {
 
 // A widget ends in an ellipsis if it's cut short.
 fn expect_whole_working(wordplay: Piece) {
-  var typed = attempt_at("definition", wordplay), hinted = attempt_at("definition", wordplay)
+  clue = clue_for("definition", wordplay)
+  var typed = Attempt.new(clue), hinted = Attempt.new(clue)
   _ = typed.guess(wordplay.letters)
   while hinted.hint() is not none {}
   expect drawn(typed).contains(" +1 ") and not drawn(typed).contains("…")

@@ -1,5 +1,4 @@
-import ./clue { Definition }
-import ./helpers/samples { start_after }
+import ./helpers/samples { clue_for, start_after }
 
 fn said(feedback: Feedback, moves: Str) -> Text {
   about(feedback, start_after(moves)).map(run => copy run.text).join("")
@@ -17,8 +16,7 @@ test "a finished clue is summed up with its definition" {
 
 test "a word of the clue is recognized without its punctuation" {
   (cue, letters, guess) = each(("Noah's boat", "ARK", "noah's"), ("stand-in", "SUB", "stand-in"))
-  definition = Definition { words: "unused", side: :before }
-  clue = Clue.of(letters, definition, piece.stands_for(cue, letters)) else panic("it has one piece")
+  clue = clue_for("unused", piece.stands_for(cue, letters))
   expect about_miss(app.letters_in(guess), clue)[0].text == "That's a word of the clue."
 }
 

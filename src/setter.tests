@@ -1,6 +1,6 @@
 import ./app { App }
 import ./piece { Signal }
-import ./helpers/samples { after, before, start_clue }
+import ./helpers/samples { after, before, clue_for, start_clue }
 
 fn first_clues(seed: Int, lesson: Lesson, count: Size) -> List<Clue> {
   var setter = Setter.new(seed)
@@ -87,11 +87,6 @@ test "every clue that can be assembled reads back to its own pieces" {
       }
     }
   }
-}
-
-fn clue_for(definition: Str, wordplay: Piece, side: Side = :before) -> Clue {
-  Clue.of(wordplay.letters, Definition { words: definition, side }, wordplay)
-    else panic("its pieces all differ")
 }
 
 test "a clue with a second reading is unfair" {

@@ -1,10 +1,15 @@
 // Wordplay that's written by hand, for the other tests to share.
 import ../attempt { Attempt }
 import ../clue { Clue, Definition }
-import ../piece { Piece, Signal }
+import ../piece { Piece, Side, Signal }
 
 pub fn before(words: Str) -> Signal { Signal { words, side: :before } }
 pub fn after(words: Str) -> Signal { Signal { words, side: :after } }
+
+pub fn clue_for(definition: Str, wordplay: Piece, side: Side = :before) -> Clue {
+  Clue.of(wordplay.letters, Definition { words: definition, side }, wordplay)
+    else panic("its pieces all differ")
+}
 
 // "rodent turned inside street" is RAT, reversed to TAR, in ST.
 pub fn start_wordplay() -> Piece {
@@ -12,10 +17,7 @@ pub fn start_wordplay() -> Piece {
   piece.wrap(before("inside"), piece.stands_for("street", "ST"), tar, 1)
 }
 
-pub fn start_clue() -> Clue {
-  Clue.of("START", Definition { words: "begin", side: :before }, start_wordplay())
-    else panic("its pieces all differ")
-}
+pub fn start_clue() -> Clue { clue_for("begin", start_wordplay()) }
 
 // The clue for START, after these guesses. A ? asks for a hint, and a / begins another look.
 pub fn start_after(moves: Str) -> Attempt {
