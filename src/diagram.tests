@@ -7,7 +7,7 @@ fn picture(moves: Str, max_columns: Size = 80) -> Text? {
   frame.text().lines().map(line => copy line.trim_end()).join("\n")
 }
 
-test "it starts as just the clue" {
+test "the diagram starts as just the clue" {
   expect picture("") == "Begin rodent turned inside street (5)"
 }
 

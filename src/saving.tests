@@ -78,7 +78,7 @@ test "a file that isn't whole progress is refused, and left as it was" with scen
   })
 }
 
-test "so is one that can't be read, or is in a missing folder" with scenarios {
+test "a file that can't be read, or is in a missing folder, is refused" with scenarios {
   scenarios.run(main.main, autostart: false, files: [("folder/mine", "hello")], () => {
     expect_refusal("--progress folder", "folder", "can't read")
     expect_refusal("--progress nowhere/mine", "nowhere/mine", "folder that doesn't exist")
@@ -178,7 +178,7 @@ test "a backup that's copied over the file during play is kept" with scenarios {
   })
 }
 
-test "so is anything else that's written there, and saving resumes once it's gone" with scenarios {
+test "whatever is written into the file is kept, and saving resumes once it's gone" with scenarios {
   scenarios.run(main.main, autostart: false, () => {
     tutor = fresh_game()
     var damaged = saved_bytes()

@@ -215,7 +215,7 @@ test "only taking a last S, D or R off a word is dull" {
   expect is_dull(trim(before("almost"), "whiskers", "BEARD"))
 }
 
-test "another letter may be dropped, and so may an ending in a larger clue" {
+test "a trim isn't dull if it drops no ending, or is one step of a larger clue" {
   plane = trim(before("most of"), "Mars perhaps", "PLANET")
   expect_fair(clue_for("aircraft", plane), "Aircraft most of Mars perhaps", "PLANET PLANE")
 
@@ -311,7 +311,7 @@ test "a clue can't be set if the stock lacks its definition, a cue or a signal" 
   expect not can_set(clue_for("den", lair(signal: "beside"), :after))
 }
 
-test "nor can a fair one whose answer or shuffled word isn't one of the stock's" {
+test "a fair clue can't be set if its answer or shuffled word isn't one of the stock's" {
   rat = clue_for("rodent", reversal(after("turned"), stock.cues("TAR")[0], "TAR"))
   arsenal = piece.join(
     after(""),
@@ -322,7 +322,7 @@ test "nor can a fair one whose answer or shuffled word isn't one of the stock's"
   expect is_fair(clue) and not can_set(clue)
 }
 
-test "nor can one from the stock that has a second answer" {
+test "a clue from the stock can't be set if it has a second answer" {
   clue = clue_for("celebrity", reversal(before("retreating"), "rodents", "RATS"))
   expect search.is_in_stock(clue.wordplay) and not can_set(clue)
 }

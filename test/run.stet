@@ -1,6 +1,8 @@
 // Types into the built program, PROGRAM, on a terminal of its own, and checks what it draws.
 //
-// Keep this to starting, a key or two and quitting. Test whole screens with a ui.Session.
+// It plays a few short games, for what only the real program shows: that it takes keys from a
+// terminal, keeps a second tutor out of its file, and has saved when it's killed. Test the rules
+// and the screens in src/view, where that's quicker.
 import exec
 import net
 import settings

@@ -25,11 +25,11 @@ test "every punctuation mark is ignored, wherever it's typed" {
   expect screen_after("{mark}a{mark}ir{mark}\r") == screen_after("air\r")
 }
 
-test "a question mark that's pasted is ignored too" {
+test "a pasted question mark is ignored" {
   expect screen_after("{pasted("air?")}\r") == screen_after("air\r")
 }
 
-test "so is a pasted tab, but not a no-break space" {
+test "a pasted tab is ignored, but a no-break space makes a miss" {
   expect screen_after("{pasted(each("air\t", "\tair", "a\tir"))}\r") == screen_after("air\r")
   expect screen_after("{pasted("\t")}\r") == screen_after("")
 

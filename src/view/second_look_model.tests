@@ -107,7 +107,7 @@ test "Second look agrees with a plain model, whenever the tutor restarts" (
   expect_model(seed, visits)
 }
 
-test "so it does in a long game, where clues come back many times" {
+test "Second look agrees with a plain model in a long game, where clues come back many times" {
   set_time_limit(120s)
   var rng = random.new(each(1..=3))
   visits = List.filled_by(200, _ => Visit {
