@@ -22,7 +22,7 @@ fn disk_changes() -> Int { main_host().edit_disk(disk => disk.changes_tried) }
 
 fn rename(from: Path, to: Path) { main_host().run_function(() => io.rename(from, to)) }
 
-fn working_folder() -> List<Text> { main_host().run_function(() => io.list_names(".")) }
+fn names_in(folder: Path) -> List<Text> { main_host().run_function(() => io.list_names(folder)) }
 
 fn not_saved_in(file: Str) -> Text { "cryptic: progress was not saved in {file}\n" }
 
@@ -130,6 +130,22 @@ test "progress is kept in the home folder, unless there's only a seed" with scen
     expect press(first, "4{every_hint}").contains("Explained!")
     leave(first, :ctrl_c)
     expect press(launch(""), "\r").contains("Explained!")
+  })
+}
+
+test "a bad option is named, --help lists the good ones, and neither makes a file" with scenarios {
+  files: [(Str, [u8]); 1] = [("/home/ann/other", "")]
+  scenarios.run(main.main, autostart: false, settings: ["HOME=/home/ann"], files: files, () => {
+    for (option, value) in [("--seed", "x"), ("--progress", `""`), ("--frob", "")] {
+      result = scenarios.run_command("{option} {value}")
+      expect result.exit_code == 2 and result.stdout == ""
+      expect result.stderr.lines() is [line] and line.contains(option)
+    }
+
+    help = scenarios.run_command("--help")
+    expect help.exit_code == 0
+    expect help.stdout.contains("--seed N") and help.stdout.contains("--progress FILE")
+    expect names_in("/home/ann") == ["other"]
   })
 }
 
@@ -264,6 +280,21 @@ test "leaving says so if there's no home folder, unless there's a seed" with sce
   })
 }
 
+test "a home folder may come or go during play" with scenarios {
+  files: [(Str, [u8]); 1] = [("/home/moved/other", "")]
+  scenarios.run(main.main, autostart: false, settings: ["HOME=/home/ann"], files: files, () => {
+    tutor = launch("")
+    expect screen(tutor).contains("Not saved")
+    rename("/home/moved", "/home/ann")
+    expect not press(tutor, "1?").contains("Not saved") and credit_in(home_file) == 0
+
+    rename("/home/ann", "/home/moved")
+    expect press(tutor, "?").contains("Not saved")
+    leave(tutor, :quit)
+    expect tutor.stderr() == "cryptic: progress was not saved, since there's no home folder\n"
+  })
+}
+
 test "leaving names the home folder's file if that's what couldn't be saved" with scenarios {
   files: [(Str, [u8]); 1] = [("/home/ann/other", "")]
   scenarios.run(main.main, autostart: false, settings: ["HOME=/home/ann"], files: files, () => {
@@ -282,6 +313,31 @@ test "a file that's removed after the last move was saved stays removed" with sc
     scenarios.remove_file("mine")
     leave(tutor, each(exits))
     expect tutor.stderr() == "" and read_file_bytes("mine") is none
+  })
+}
+
+test "a file that's removed while Not saved is up is made again on quitting" with scenarios {
+  scenarios.run(main.main, autostart: false, () => {
+    tutor = fresh_game()
+    _ = press(tutor, "l\r")
+    write_file("mine", "my notes")
+    expect press(tutor, "air\r").contains("Not saved")
+    scenarios.remove_file("mine")
+    leave(tutor, :quit)
+    expect tutor.stderr() == "" and screen(launch(fresh)).contains("Credit 2")
+  })
+}
+
+test "a failed save is tried again after a hint, but not after a miss" with scenarios {
+  scenarios.run(main.main, autostart: false, () => {
+    tutor = fresh_game()
+    write_file("mine", "my notes")
+    _ = press(tutor, "l\r")
+    scenarios.remove_file("mine")
+    expect press(tutor, "song\r").contains("Not saved") and read_file_bytes("mine") is none
+    expect not press(tutor, "?").contains("Not saved")
+    leave(tutor, :quit)
+    expect screen(launch(fresh)).contains("Credit 1")
   })
 }
 
@@ -345,14 +401,14 @@ test "a signal in the middle of a save loses nothing" with scenarios {
 test "a file is saved under its own name, even if that isn't UTF-8" with scenarios {
   scenarios.run(main.main, autostart: false, () => {
     name = each(system.decode_file_name(['z', 'o', 0xeb]), "zoë")
-    others = working_folder()
+    others = names_in(".")
     for index, guess in ["l", "air"] {
       tutor = launch("--seed 4392 --progress {name}")
       expect screen(tutor).contains("Credit {index}")
       expect not press(tutor, "1{guess}\r").contains("Not saved")
       leave(tutor, :quit)
       expect tutor.stderr() == "" and credit_in(name) == index + 1
-      expect working_folder() == others + [name]
+      expect names_in(".") == others + [name]
     }
   })
 }
@@ -409,6 +465,18 @@ const old_second_look = """
   VFJBTVBgYsBaMQQM
   """
 
+// A later tutor wrote this one, which has a first letter. Don't make it again either. Seed 4392,
+// with two clues skipped after a hint and three finished. "Left tune den" is open in Second look,
+// with L typed and AIR's first letter shown.
+const old_first_letter = """
+  Y3J5cHRpYyBwcm9ncmVzcwpmpCgOhvwBCQ1zG2wopzHeOaICjWSOxYf7L2tJ2FjQgHPDtNjH24Kxe/7Lw00ZguRJPfbAp2ZA
+  grF7/svBp+1EbGVmdEFMgrF7/svBp+1EdHVuZUNBSVJETEFJUmFBTGFDQUlSYGCC5Ek99sCnZkNkZW5hQ0FJUgCH+y9rSdhY
+  0IBzw7TYx9uCsXv+y8NNGYLkST32wKdmQIKxe/7LwaftRmJpc2hvcEFCgrF7/svBp+1GY2VyZWFsQ09BVERCT0FUYGBgYILk
+  ST32wHvHRnZlc3NlbGAAwFoxYsBaMYf7L2tJ2FjQgHPDtNjH24Kxe/7Lw00ZguRJPfbAp2ZDYW5kgrF7/svBp+1Jc3RyZWV0
+  Y2FyRFRSQU2CsXv+y8Gn7UdwYXJraW5nQVBFVFJBTVBjRFRSQU1BUEVUUkFNUGBgYILkST32wKdmR3ZhZ3JhbnRggsgE3xNl
+  RExBSVJEQk9BVEVDUkFURUZUQUJMRVRFVFJBTVBgYsBaMQMK
+  """
+
 fn from_base64(text: Str) -> List<u8> { codec.from_base64(text) else panic("it's base64") }
 
 test "an older tutor's file opens with its credit, pieces and outline" with scenarios {
@@ -438,5 +506,29 @@ test "an older tutor's file keeps its counts, its reveals and Second look" with 
     expect press(tutor, "8").contains("│ Left │ ┆ tune ┆ den (4)")
     finished = press(tutor, "air\rlair\r")
     expect finished.contains("Explained!") and finished.contains("Credit 12")
+  })
+}
+
+test "an older tutor's file keeps a first letter, and the order of the line" with scenarios {
+  scenarios.run(main.main, autostart: false, () => {
+    write_file("mine", from_base64(old_first_letter))
+    tutor = launch("--progress mine")
+    expect ["Credit 10", "✓ 3", "2 waiting, 2 due"].all(text => screen(tutor).contains(text))
+    shown = press(tutor, "8")
+    expect shown.contains("│ Left │ ┆ tune ┆ den (4)") and shown.contains("1 of 3 pieces")
+    expect shown.contains("╰─ L ──╯ ╰ A?? ┄╯")
+    expect press(tutor, "air\rlair\r").contains("Credit 12")
+    expect press(tutor, "\r").contains("Vessel bishop cereal (4)")
+  })
+}
+
+test "an older tutor's file isn't rewritten until there's a move" with scenarios {
+  scenarios.run(main.main, autostart: false, () => {
+    contents = from_base64(each(old_pill_game, old_second_look, old_first_letter))
+    write_file("mine", contents)
+    tutor = launch("--progress mine")
+    _ = press(tutor, "{each("1", "8")}\t\tsong")
+    leave(tutor, :ctrl_c)
+    expect saved_bytes() == contents and tutor.stderr() == ""
   })
 }

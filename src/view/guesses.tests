@@ -70,6 +70,15 @@ test "the answer by itself doesn't finish the clue" {
   expect screen.contains("Now explain it") and screen.contains("1 of 3 pieces")
 }
 
+test "a finished clue stays until Enter, whatever else is pressed" {
+  var play = Play.new()
+  finished = play.press("1l\rair\rlair\r")
+  for key in [ctrl_n, "?", "q"] { expect play.press(key) == finished }
+  expect play.press("\t").contains("Crib sheet")
+  expect play.press("\t") == finished
+  expect play.press("\r").contains("Vessel bishop cereal (4)")
+}
+
 test "credit carries on after a clue is finished or skipped" {
   expect screen_after("lair\rl\rair\r").contains("You found all 3 pieces yourself.")
   screen = screen_after(each("lair\rl\rair\r\r", "lair\rl\rair\r\r{ctrl_n}"))

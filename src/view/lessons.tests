@@ -37,6 +37,21 @@ test "each lesson sets the wordplay that it's named for" (seed: Int, lesson: Les
   }
 }
 
+test "seed 4392 opens each lesson on the clue that it always has" {
+  (key, clue) = each(
+    ("1", "Left tune den (4)"),
+    ("2", "Make merry crowbar turned (5)"),
+    ("3", "Vessel club holding love (4)"),
+    ("4", "Journey headless newlywed (4)"),
+    ("5", "Foot lever plead confused (5)"),
+    ("6", "Expert beheaded swallowing article stick (4)"),
+    ("7", "Compartment editor holding conflict back right (6)"),
+  )
+
+  var play = Play.new()
+  expect play.press(key).contains(clue)
+}
+
 test "a seed gives a lesson the same clue, whether it's chosen by its number or by the arrows" {
   var by_number = Play.new(), by_arrows = Play.new()
   expect by_arrows.press("{down}{down}\r") == by_number.press("3")

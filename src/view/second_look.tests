@@ -36,6 +36,14 @@ test "a skip after a hint joins the line, but outlines alone or a plain skip don
   expect screen.contains("1 waiting, 0 due") and screen.contains("Finish 3 more clues")
 }
 
+test "a skip after guesses alone keeps their credit, and is neither counted nor brought back" {
+  var play = Play.new()
+  screen = play.press("1air\rsong\r{ctrl_n}")
+  expect screen.contains("Vessel bishop cereal (4)") and screen.contains("Credit 1")
+  menu = play.at_menu()
+  expect menu.contains("0 waiting, 0 due") and not menu.contains("✓")
+}
+
 test "clues that are finished with hints, in any lesson, count toward the wait" {
   var play = Play.new()
   _ = play.press("1?{ctrl_n}")
