@@ -1,7 +1,8 @@
 // The tutor's state, and what the learner can do to it. This module knows nothing about the screen.
 import ./attempt { Attempt, Hint, SavedAttempt }
 import ./clue
-import ./grammar { Reading, has_one_reading, is_capitals, is_reading }
+import ./grammar { Reading, has_one_reading, is_reading }
+import ./guess { letters_in, spelled_by }
 import ./lesson { Lesson }
 import ./piece { Letters, Piece }
 import ./progress { Progress }
@@ -230,30 +231,6 @@ pub fn App.submit(edit self) {
   }
 
   if @feedback is :credited(_) | :found_again(_) { @count_if_finished() }
-}
-
-// Solvers write their working as in "s(tar)t", "[f]lair" or "car + pet", so a guess ignores spaces
-// and all ASCII punctuation. A tab, which can be pasted, counts as a space.
-const separators =
-  ascii_set_where(byte => byte is '\t' | ' '..='/' | ':'..='@' | '['..='`' | '{'..='~')
-
-spec fn spelled_by(draft: [u8]) -> [u8] {
-  draft
-    .map(byte => byte.upper_ascii())
-    .filter(byte => byte is 'A'..='Z' | '0'..='9' or byte is not '\t' | ' '..='~')
-}
-
-// Any piece can be typed, in either case.
-pub proof fn piece_can_be_typed(draft: [u8], letters: [u8]) {
-  require is_capitals(letters) and draft.equals_no_case_ascii(letters)
-  claim spelled_by(draft) == letters
-}
-
-// What's left of a guess, once its case, spaces and punctuation are ignored.
-pub fn letters_in(draft: Str) -> Letters {
-  claim result == spelled_by(draft)
-
-  draft.upper_ascii().bytes.filter(byte => not separators.has(byte))
 }
 
 pub fn App.ask_for_hint(edit self) {

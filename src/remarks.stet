@@ -3,6 +3,7 @@ import extra/tui { Color, Run, Style }
 import ./app { Feedback }
 import ./attempt { Attempt, Hint }
 import ./clue { Clue, capitalized }
+import ./guess { letters_in }
 import ./piece { Piece }
 import ./stock
 import ./working
@@ -50,7 +51,7 @@ fn about_miss(letters: [u8], clue: Clue) -> List<Run> {
   guess = letters.utf8_lossy()
   if stock.cues(letters).first_where(cue => has_phrase(clue, cue)) is some(cue) {
     remark(:yellow, "Good thought.", "“{cue}” can be {guess}, but it isn't here.")
-  } else if clue.text().words().any(word => app.letters_in(word) == letters) {
+  } else if clue.text().words().any(word => letters_in(word) == letters) {
     remark(
       :yellow,
       "That's a word of the clue.",

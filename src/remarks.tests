@@ -17,7 +17,7 @@ test "a finished clue is summed up with its definition" {
 test "a word of the clue is recognized without its punctuation" {
   (cue, letters, guess) = each(("Noah's boat", "ARK", "noah's"), ("stand-in", "SUB", "stand-in"))
   clue = clue_for("unused", piece.stands_for(cue, letters))
-  expect about_miss(app.letters_in(guess), clue)[0].text == "That's a word of the clue."
+  expect about_miss(letters_in(guess), clue)[0].text == "That's a word of the clue."
 }
 
 test "the tutor says why a piece that's found again earns nothing, even if it's the last" {
