@@ -68,7 +68,7 @@ pub spec fn is_true_of(feedback: Feedback, attempt: Attempt) -> Bool {
     :not_a_piece(letters) => not attempt.has_piece(letters)
     :hinted(hint) => attempt.clue.wordplay.all_layers().has(hint.piece)
       and attempt.outlined.has(hint.piece.letters)
-      and (hint.help is not :first_letter or attempt.started.has(hint.piece.letters))
+      and (hint.help is not :first_letter or attempt.first_letter_shown.has(hint.piece.letters))
       and (hint.help is not :whole_piece or attempt.revealed.has(hint.piece.letters))
   }
 }
@@ -144,7 +144,8 @@ pub fn App.restore(saved: Progress, seed: i128) -> App {
   }
 }
 
-// With the same stock, stopping and starting again keeps the credit, the clues and the line.
+// Nothing calls this. It's here to carry the claims about `progress` and `restore` together: with
+// the same stock, stopping and starting again keeps the credit, the clues and the line.
 pub fn restarted(app: App, seed: i128) -> App {
   claim result.credit == app.credit and result.lesson == app.lesson
   claim identical(result.explained, app.explained)
@@ -187,7 +188,7 @@ pub fn App.submit(edit self) {
 
   claim @attempt.clue == was.clue
     and @attempt.outlined == was.outlined
-    and @attempt.started == was.started
+    and @attempt.first_letter_shown == was.first_letter_shown
     and @attempt.revealed == was.revealed
     and @attempt.earned_earlier == was.earned_earlier
 
@@ -245,7 +246,7 @@ pub fn App.ask_for_hint(edit self) {
   claim every letters: Letters {
     (@feedback is :hinted(hint) and hint.piece.letters == letters)
       or (@attempt.outlined.has(letters) == was.outlined.has(letters)
-        and @attempt.started.has(letters) == was.started.has(letters)
+        and @attempt.first_letter_shown.has(letters) == was.first_letter_shown.has(letters)
         and @attempt.revealed.has(letters) == was.revealed.has(letters))
   }
 

@@ -1,4 +1,5 @@
 // A learner's progress through one clue.
+import bytes { Bytes }
 import ./clue { Clue, Definition }
 import ./piece { Letters, Piece }
 import ./setter
@@ -9,7 +10,7 @@ pub type Attempt {
   pub readonly typed: Set<Letters> = Set(),
   // The pieces of which a hint has shown the words and device, the first letter, and every letter.
   pub readonly outlined: Set<Letters> = Set(),
-  pub readonly started: Set<Letters> = Set(),
+  pub readonly first_letter_shown: Set<Letters> = Set(),
   pub readonly revealed: Set<Letters> = Set(),
   // The pieces that earned their credit on earlier looks at this clue.
   pub readonly earned_earlier: Set<Letters> = Set(),
@@ -24,7 +25,7 @@ pub type Attempt {
   }
 
   // A first letter is only shown in an outline, and is never the whole of its piece.
-  claim every letters in @started { @outlined.has(letters) and letters.size > 1 }
+  claim every letters in @first_letter_shown { @outlined.has(letters) and letters.size > 1 }
 
 pub type Verdict = credited(Piece) | found_again | already_solved | not_a_piece
 
@@ -50,7 +51,10 @@ pub spec fn Attempt.is_another_look_at(self, earlier: Attempt) -> Bool {
 }
 
 pub spec fn Attempt.is_blank(self) -> Bool {
-  @typed.is_empty() and @outlined.is_empty() and @started.is_empty() and @revealed.is_empty()
+  @typed.is_empty()
+    and @outlined.is_empty()
+    and @first_letter_shown.is_empty()
+    and @revealed.is_empty()
 }
 
 pub spec fn Attempt.has_earned(self, letters: Letters) -> Bool {
@@ -104,7 +108,8 @@ pub fn Attempt.guess(edit self, letters: Letters) -> Verdict {
   if @earned_earlier.has(letters) { :found_again } else { :credited(piece) }
 }
 
-// Swapping two guesses changes nothing, so any order of the same guesses ends the same way.
+// Nothing calls this. It's here to carry a claim about several calls of `guess`: swapping two
+// guesses changes nothing, so any order of the same guesses ends the same way.
 pub fn order_is_ignored(attempt: Attempt, first: Letters, second: Letters) -> Bool {
   claim result
 
@@ -137,7 +142,7 @@ fn Attempt.next_step(self, whole: Piece) -> Piece? {
 // A piece of a single letter has no first-letter step, which would give all of it away.
 pub fn Attempt.next_help(self, piece: Piece) -> Help {
   if not @outlined.has(piece.letters) { return :outline }
-  if piece.letters.size > 1 and not @started.has(piece.letters) {
+  if piece.letters.size > 1 and not @first_letter_shown.has(piece.letters) {
     :first_letter
   } else {
     :whole_piece
@@ -158,7 +163,7 @@ pub fn Attempt.hint(edit self) -> Hint? {
   // It shows something new of that piece and nothing of any other, and it costs no credit.
   claim if result is some(hint) {
     spec letters = hint.piece.letters
-    spec lacks_first_letter = letters.size > 1 and not (old @started).has(letters)
+    spec lacks_first_letter = letters.size > 1 and not (old @first_letter_shown).has(letters)
     match hint.help {
       :outline => not (old @outlined).has(letters)
       :first_letter => (old @outlined).has(letters) and lacks_first_letter
@@ -169,8 +174,8 @@ pub fn Attempt.hint(edit self) -> Hint? {
   claim every letters: Letters {
     spec is_hinted = result is some(hint) and hint.piece.letters == letters
     @outlined.has(letters) == ((old @outlined).has(letters) or is_hinted)
-      and @started.has(letters)
-        == ((old @started).has(letters) or (is_hinted and result?.help == :first_letter))
+      and @first_letter_shown.has(letters)
+        == ((old @first_letter_shown).has(letters) or (is_hinted and result?.help == :first_letter))
       and @revealed.has(letters)
         == ((old @revealed).has(letters) or (is_hinted and result?.help == :whole_piece))
   }
@@ -178,7 +183,7 @@ pub fn Attempt.hint(edit self) -> Hint? {
   claim identical(self, Attempt {
     ..old self,
     outlined: @outlined,
-    started: @started,
+    first_letter_shown: @first_letter_shown,
     revealed: @revealed,
   })
 
@@ -186,7 +191,7 @@ pub fn Attempt.hint(edit self) -> Hint? {
   help = @next_help(piece)
   match help {
     :outline => @outlined.add(piece.letters)
-    :first_letter => @started.add(piece.letters)
+    :first_letter => @first_letter_shown.add(piece.letters)
     :whole_piece => @revealed.add(piece.letters)
   }
 
@@ -199,12 +204,15 @@ pub data SavedAttempt {
   wordplay: Piece,
   typed: Set<Letters>,
   outlined: Set<Letters>,
-  started: Set<Letters> = Set(),  // Older files don't have this.
+  first_letter_shown: Set<Letters> = Set(),  // Older files don't have this.
   revealed: Set<Letters>,
   earned_earlier: Set<Letters>,
 }
   where has_hints_in_order(wordplay, typed, outlined, revealed)
-    and started.all(letters => outlined.has(letters) and letters.size > 1)
+    and first_letter_shown.all(letters => outlined.has(letters) and letters.size > 1)
+
+// Learners' files have the field under its first name.
+pub SavedAttempt is Bytes { first_letter_shown as "started" }
 
 fn has_hints_in_order(
   wordplay: Piece,
@@ -232,7 +240,7 @@ pub spec fn SavedAttempt.is_of(self, attempt: Attempt) -> Bool {
     and @wordplay == attempt.clue.wordplay
     and identical(@typed, attempt.typed)
     and identical(@outlined, attempt.outlined)
-    and identical(@started, attempt.started)
+    and identical(@first_letter_shown, attempt.first_letter_shown)
     and identical(@revealed, attempt.revealed)
     and identical(@earned_earlier, attempt.earned_earlier)
 }
@@ -245,7 +253,7 @@ pub fn Attempt.saved(self) -> SavedAttempt {
     wordplay: @clue.wordplay,
     typed: @typed,
     outlined: @outlined,
-    started: @started,
+    first_letter_shown: @first_letter_shown,
     revealed: @revealed,
     earned_earlier: @earned_earlier,
   }
@@ -266,7 +274,7 @@ pub fn Attempt.restore(saved: SavedAttempt) -> Attempt? {
     clue,
     typed: saved.typed,
     outlined: saved.outlined,
-    started: saved.started,
+    first_letter_shown: saved.first_letter_shown,
     revealed: saved.revealed,
     earned_earlier: saved.earned_earlier,
   }

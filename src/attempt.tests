@@ -38,7 +38,7 @@ fn Attempt.all_hints(edit self) -> Text {
   shown.join(" ")
 }
 
-test "hints outline, start and then reveal each piece, from the inside out, for no credit" {
+test "hints show an outline, a first letter and the whole piece, inside out, for no credit" {
   var attempt = Attempt.new(start_clue())
   expect attempt.all_hints() == "st S- ST rat R- RAT tar T- TAR start S- START"
   expect attempt.is_finished() and attempt.credit() == 0
@@ -52,7 +52,7 @@ test "hints go back for a small piece that the learner skipped" {
   expect attempt.all_hints() == "rat R- RAT start S- START"
 }
 
-test "a piece that's only outlined or started still earns credit" {
+test "a piece that only has its outline or first letter shown still earns credit" {
   var attempt = start_after(each("?", "? ?"))
   expect attempt.try_word("ST") is :credited(_)
   expect attempt.all_hints() == "rat R- RAT tar T- TAR start S- START"

@@ -85,7 +85,7 @@ test "each box holds just its piece's words" (seed: Int, lesson: Lesson, moves: 
   for layer in layers {
     is_solved = attempt.typed.has(layer.letters) or attempt.revealed.has(layer.letters)
     if not is_solved and not attempt.outlined.has(layer.letters) { continue }
-    known = if attempt.started.has(layer.letters) { 1 } else { 0 }
+    known = if attempt.first_letter_shown.has(layer.letters) { 1 } else { 0 }
     label = if is_solved {
       layer.text()
     } else {

@@ -29,7 +29,7 @@ fn clue_and_working(attempt: Attempt) {
       if picture.rows + working_rows <= rows {
         working_panel(attempt, :fixed(working_rows))
       } else {
-        ui.label(progress(attempt), style: dim)
+        ui.label(solved_dots(attempt), style: dim)
       }
     } else {
       without_diagram(attempt, columns, rows)
@@ -50,14 +50,14 @@ fn without_diagram(attempt: Attempt, columns: Size, rows: Size) {
 
 fn working_panel(attempt: Attempt, height: ui.Length) {
   shown = attempt.clue.wordplay.layers().filter(piece => working.is_shown(attempt, piece))
-  ui.panel(progress(attempt), height: height, padding: (1, 0), border_style: dim, () => {
+  ui.panel(solved_dots(attempt), height: height, padding: (1, 0), border_style: dim, () => {
     ui.scroll_list("working", shown.size, follows_end: true, takes_focus: false, at => {
       working_row(attempt, shown[at])
     })
   })
 }
 
-fn progress(attempt: Attempt) -> Text {
+fn solved_dots(attempt: Attempt) -> Text {
   layers = attempt.clue.wordplay.layers()
   solved = layers.count(piece => attempt.is_solved(piece))
   "{"● ".repeat(solved)}{"○ ".repeat(layers.size - solved)}{solved} of {layers.size} pieces"

@@ -1,5 +1,6 @@
 // The learner's working: how each piece that's on show is colored, spelled and explained. The
-// screen only gets a piece's letters from here, so that an unsolved one isn't given away.
+// diagram and the list of pieces get their letters from here, so that an unsolved piece isn't given
+// away. remarks.stet prints letters too, and has its own claims about which.
 import extra/tui { Color, Run, Style }
 import ./attempt { Attempt }
 import ./grammar { is_capitals }
@@ -30,14 +31,14 @@ pub fn color(attempt: Attempt, piece: Piece) -> Color {
 // wrap keep the colors of the solved pieces that they came from.
 pub fn spelling(attempt: Attempt, piece: Piece) -> List<Run> {
   proved require is_shown(attempt, piece)
-  spec is_started = attempt.started.has(piece.letters)
-  claim if not attempt.is_solved(piece) and not is_started {
+  spec has_first_letter = attempt.first_letter_shown.has(piece.letters)
+  claim if not attempt.is_solved(piece) and not has_first_letter {
     result.size == 1
       and result[0].text.size == piece.letters.size
       and every byte in result[0].text.bytes { byte == '?' }
   }
 
-  claim if not attempt.is_solved(piece) and is_started and is_capitals(piece.letters) {
+  claim if not attempt.is_solved(piece) and has_first_letter and is_capitals(piece.letters) {
     result.size == 1
       and result[0].text.size == piece.letters.size
       and every at, byte in result[0].text.bytes {
@@ -50,7 +51,12 @@ pub fn spelling(attempt: Attempt, piece: Piece) -> List<Run> {
   }
 
   if not attempt.is_solved(piece) {
-    known = if attempt.started.has(piece.letters) { first_letter(attempt, piece) } else { "" }
+    known = if attempt.first_letter_shown.has(piece.letters) {
+      first_letter(attempt, piece)
+    } else {
+      ""
+    }
+
     return [colored(known + "?".repeat(piece.letters.size - known.size), attempt, piece)]
   }
 
@@ -60,7 +66,7 @@ pub fn spelling(attempt: Attempt, piece: Piece) -> List<Run> {
 }
 
 pub fn first_letter(attempt: Attempt, piece: Piece) -> Text {
-  proved require attempt.started.has(piece.letters)
+  proved require attempt.first_letter_shown.has(piece.letters)
   claim if is_capitals(piece.letters) { result.bytes == [piece.letters[0]] }
 
   piece.letters[..1].utf8_lossy()

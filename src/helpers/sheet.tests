@@ -21,7 +21,7 @@ pub data Sheet {
   pieces: List<Text>,
   solved: Set<Text> = Set(),
   outlined: Set<Text> = Set(),
-  started: Set<Text> = Set(),
+  first_letter_shown: Set<Text> = Set(),
   has_reveal: Bool = false,
 }
 
@@ -48,7 +48,7 @@ pub fn Sheet.mark(edit self, move: Move) -> Text? {
 fn Sheet.mark_hint(edit self) {
   next = copy (@pieces.first_where(piece => not @solved.has(piece)) else panic("it's unfinished"))
   if @outlined.add(next) { return }
-  if next.size > 1 and @started.add(next) { return }
+  if next.size > 1 and @first_letter_shown.add(next) { return }
   @solved.add(next)
   @has_reveal = true
 }
@@ -59,7 +59,7 @@ pub fn Sheet.expect_on(self, screen: Str) {
   var rest = screen.replace("Ctrl-N", "")
   for piece in @pieces {
     if @solved.has(piece) or not @outlined.has(piece) { continue }
-    known = piece.first_bytes(if @started.has(piece) { 1 } else { 0 })
+    known = piece.first_bytes(if @first_letter_shown.has(piece) { 1 } else { 0 })
     label = known.pad_end(piece.size, '?')
     expect screen.contains("│ {label.pad_end(10)}")
     if known != "" {
