@@ -1,13 +1,14 @@
 // The tutor's state, and what the learner can do to it. This module knows nothing about the screen.
 import ./attempt { Attempt, Hint, SavedAttempt }
 import ./clue
-import ./grammar { Reading, has_one_reading, is_reading }
+import ./grammar { Reading, is_reading }
 import ./guess { letters_in, spelled_by }
+import ./judge { can_set }
 import ./lesson { Lesson }
 import ./piece { Letters, Piece }
 import ./progress { Progress }
 import ./second_look { Line }
-import ./setter { Setter, can_set }
+import ./setter { Setter }
 
 // What the tutor has to say about the learner's last move.
 pub type Feedback =
@@ -48,11 +49,8 @@ pub type App {
   claim every method { @credit >= old @credit }
   claim every method except [submit] { @credit == old @credit }
 
-  // Every clue that the learner can work on is fair.
-  claim has_one_reading(@attempt.clue)
-  claim every _, attempt in @paused { has_one_reading(attempt.clue) }
-
-  // It's also one that the setter would set, so a restart doesn't drop it.
+  // Every clue that the learner can work on has passed the judge, so it's fair, and a restart
+  // doesn't drop it.
   claim can_set(@attempt.clue)
   claim every _, attempt in @paused { can_set(attempt.clue) }
 
@@ -118,7 +116,7 @@ pub fn App.restore(saved: Progress, seed: i128) -> App {
 
   var setter = Setter.restore(saved.answers, seed), paused = Map<Lesson, Attempt>()
   for lesson, kept in saved.attempts {
-    invariant every _, attempt in paused { has_one_reading(attempt.clue) and can_set(attempt.clue) }
+    invariant every _, attempt in paused { can_set(attempt.clue) }
     invariant every done, earlier in saved.attempts {
       every was: Attempt {
         if not _rest.has(done) and earlier.is_of(was) and can_set(was.clue) {
@@ -390,7 +388,7 @@ pub fn App.next_clue(edit self) {
 }
 
 fn App.start(edit self, take attempt: Attempt) {
-  proved require has_one_reading(attempt.clue) and can_set(attempt.clue)
+  proved require can_set(attempt.clue)
 
   @attempt = attempt
   @feedback = :new_clue

@@ -1,8 +1,8 @@
 // A learner's progress through one clue.
 import bytes { Bytes }
 import ./clue { Clue, Definition }
+import ./judge { can_set }
 import ./piece { Letters, Piece }
-import ./setter
 
 pub type Attempt {
   pub readonly clue: Clue,
@@ -261,15 +261,15 @@ pub fn Attempt.saved(self) -> SavedAttempt {
 
 // Returns none if the stock or the barred words now rule its clue out.
 pub fn Attempt.restore(saved: SavedAttempt) -> Attempt? {
-  claim if result is some(attempt) { setter.can_set(attempt.clue) and saved.is_of(attempt) }
+  claim if result is some(attempt) { can_set(attempt.clue) and saved.is_of(attempt) }
 
   // Any other attempt comes back just as it was.
   claim every was: Attempt {
-    if saved.is_of(was) and setter.can_set(was.clue) { result is some(now) and identical(now, was) }
+    if saved.is_of(was) and can_set(was.clue) { result is some(now) and identical(now, was) }
   }
 
   clue = try Clue.of(saved.wordplay.letters, saved.definition, saved.wordplay)
-  if not setter.can_set(clue) { return none }
+  if not can_set(clue) { return none }
   Attempt {
     clue,
     typed: saved.typed,

@@ -1,6 +1,7 @@
 import ./app { App }
 import ./attempt { Attempt }
 import ./clue { Definition }
+import ./judge { can_set }
 import ./piece { Piece }
 import ./helpers/samples { after, before }
 
@@ -61,7 +62,7 @@ test "a lesson whose clue is dropped sets a new one, and the rest stays" {
   saved.attempts[lesson] = retired()
   var app = App.restore(saved, 1)
   app.choose_lesson(lesson)
-  expect setter.can_set(app.attempt.clue) and not saved.answers.used.has(app.attempt.clue.answer)
+  expect can_set(app.attempt.clue) and not saved.answers.used.has(app.attempt.clue.answer)
 
   saved.attempts[lesson] = Attempt.new(app.attempt.clue).saved()
   saved.answers.used.add(app.attempt.clue.answer)

@@ -1,7 +1,6 @@
 // The line of clues that beat the learner, and are waiting for a second look.
 import ./attempt { Attempt, SavedAttempt }
-import ./grammar { has_one_reading }
-import ./setter { can_set }
+import ./judge { can_set }
 
 pub const key: Char = '8'
 pub const title = "Second look"
@@ -14,15 +13,13 @@ pub type Wait = Int where 0 <= it <= clues_between_looks
 pub data Waiting { attempt: Attempt, wait: Wait }
 
 pub type Line { pub readonly clues: List<Waiting> = [] }
-  claim every waiting in @clues {
-    has_one_reading(waiting.attempt.clue) and can_set(waiting.attempt.clue)
-  }
+  claim every waiting in @clues { can_set(waiting.attempt.clue) }
 
 pub fn Line.new() -> Line { Line {} }
 
 // Sends a clue to the back, with nothing on show.
 pub fn Line.join(edit self, attempt: Attempt) {
-  proved require has_one_reading(attempt.clue) and can_set(attempt.clue)
+  proved require can_set(attempt.clue)
   claim has_joined(old @clues, attempt, @clues)
 
   @clues.push(Waiting { attempt: attempt.again(), wait: clues_between_looks })
@@ -63,7 +60,7 @@ pub fn Line.take_due(edit self) -> Attempt? {
 
 // Keeps a clue that was taken out, just as it is, so that it's the next to be taken.
 pub fn Line.put_back(edit self, take attempt: Attempt) {
-  proved require has_one_reading(attempt.clue) and can_set(attempt.clue)
+  proved require can_set(attempt.clue)
 
   @clues.insert(0, Waiting { attempt, wait: 0 })
 }

@@ -1,15 +1,12 @@
-// Assembles clues, as a crossword's setter does.
+// Chooses each lesson's next answer, and assembles a clue for it, as a crossword's setter does.
 import random { Rng }
 import ./clue { Clue, Definition }
-import ./grammar { Reading, is_reading }
+import ./grammar
+import ./judge { can_set, is_from_stock }
 import ./lesson { Lesson }
 import ./piece { Letters, Piece, Side }
-import ./reader
 import ./search { Shape, shuffled }
 import ./stock { Entry }
-
-// A longer clue is a chore to read, and its diagram might not fit in 80 columns.
-const max_clue_size = 48
 
 // Some answers have a lot of wordplay, of which only a little makes a good clue.
 const tries_per_answer = 100
@@ -78,34 +75,14 @@ pub fn Setter.restore(saved: UsedAnswers, seed: i128) -> Setter {
 
 // An answer only comes up again once the lesson has run out of others.
 pub fn Setter.next_clue(edit self, lesson: Lesson) -> Clue {
+  // The claims of `can_set` say what that promises of the clue.
   claim can_set(result)
-  claim is_fair(result)
-  claim is_from_stock(result)
-
-  // The limit is written out, so that a change to the constant can't move it unnoticed.
-  claim result.text().size <= 48
-  claim result.wordplay.all_layers().count(layer => layer.letters.size == 1) <= 1
 
   // The answer is a new one, unless all of the lesson's have been used. None is ever forgotten.
   claim if (old @used_answers).has(result.answer) { has_run_out(lesson, old @used_answers) }
   claim every letters: Letters {
     @used_answers.has(letters) == ((old @used_answers).has(letters) or letters == result.answer)
   }
-
-  // Of all the letters that would fit, the clue's words reach only its answer, and in just one way.
-  claim every letters: Letters {
-    if letters.size == result.answer.size {
-      reader.count_readings(result.text(), letters) == if letters == result.answer { 1 } else { 0 }
-    }
-  }
-
-  // The setter's own way is a reading, and the word that an anagram shuffles is in the clue.
-  claim is_reading(result.text(), own_reading(result))
-  claim grammar.prints_anagrams(result.text(), result.wordplay)
-
-  // However a solver reads the clue to get that many letters, it's the setter's own way, with the
-  // same definition and the same pieces around the same words.
-  claim grammar.has_one_reading(result)
 
   (shape, at) = @choose(lesson, @reused_answers.get(lesson) else @used_answers) else {
     @reused_answers[lesson] = Set()
@@ -118,21 +95,6 @@ pub fn Setter.next_clue(edit self, lesson: Lesson) -> Clue {
   @used_answers.add(clue.answer)
   if edit @reused_answers.get(lesson) is some(reused) { reused.add(clue.answer) }
   clue
-}
-
-spec fn is_from_stock(clue: Clue) -> Bool {
-  stock.cues(clue.answer).has(clue.definition.words) and grammar.is_from_stock(clue.wordplay)
-}
-
-proof fn follows_from_stock(clue: Clue) {
-  require is_from_stock(clue)
-  claim is_reading(clue.text(), own_reading(clue))
-  claim grammar.prints_anagrams(clue.text(), clue.wordplay)
-
-  // The wordplay's words are among the clue's, whichever end the definition is at.
-  grammar.words_of_spaced(clue.definition.words, clue.wordplay.printed())
-  grammar.words_of_spaced(clue.wordplay.printed(), clue.definition.words)
-  grammar.anagrams_are_printed(clue.text(), clue.wordplay)
 }
 
 // Chooses a shape, and the position in `stock.words` of an answer for it.
@@ -167,20 +129,7 @@ fn Setter.choose_answer(edit self, shape: Shape, used: Set<Letters>) -> Int? {
 }
 
 fn find_clue(at: Int, shape: Shape, seed: Int) -> Clue? {
-  claim if result is some(clue) {
-    clue.answer == stock.words[at].letters and is_from_stock(clue)
-  }
-
-  claim if result is some(clue) { can_set(clue) }
-  claim if result is some(clue) { is_fair(clue) }
-  claim if result is some(clue) { clue.text().size <= max_clue_size }
-  claim if result is some(clue) { not is_dull(clue.wordplay) }
-  claim if result is some(clue) { grammar.has_one_reading(clue) }
-  claim if result is some(clue) { is_reading(clue.text(), own_reading(clue)) }
-  claim if result is some(clue) { grammar.prints_anagrams(clue.text(), clue.wordplay) }
-  claim if result is some(clue) {
-    clue.wordplay.all_layers().count(layer => layer.letters.size == 1) <= 1
-  }
+  claim if result is some(clue) { clue.answer == stock.words[at].letters and can_set(clue) }
 
   answer = stock.words[at]
   var rng = random.new(seed)
@@ -194,29 +143,6 @@ fn find_clue(at: Int, shape: Shape, seed: Int) -> Clue? {
   none
 }
 
-// The test that every clue has to pass, whether it's new or was saved with another stock.
-pub fn can_set(clue: Clue) -> Bool {
-  claim if result {
-    is_from_stock(clue) and is_fair(clue) and not is_dull(clue.wordplay)
-  }
-
-  claim if result { clue.text().size <= 48 }
-  claim if result {
-    clue.wordplay.all_layers().count(layer => layer.letters.size == 1) <= 1
-  }
-
-  claim if result { grammar.has_one_reading(clue) }
-  claim if result { is_reading(clue.text(), own_reading(clue)) }
-  claim if result { grammar.prints_anagrams(clue.text(), clue.wordplay) }
-
-  if clue.text().size > max_clue_size or is_dull(clue.wordplay) { return false }
-  if not stock.words.any(word => word.letters == clue.answer) { return false }
-  if not stock.cues(clue.answer).has(clue.definition.words) { return false }
-  if not search.is_in_stock(clue.wordplay) { return false }
-  proof follows_from_stock(clue)
-  is_fair(clue)
-}
-
 // Puts a definition at each end of the wordplay in turn. Only one may be fair: "celebrity rodents
 // turned" is, but "rodents turned celebrity" isn't.
 fn assemble(answer: Entry, wordplay: Piece, edit rng: Rng) -> List<Clue> {
@@ -226,45 +152,4 @@ fn assemble(answer: Entry, wordplay: Piece, edit rng: Rng) -> List<Clue> {
   words = rng.choice(stock.cues(answer.letters)) else panic("every entry has a cue")
   sides: [Side; 2] = if rng.chance(0.5) { [:before, :after] } else { [:after, :before] }
   sides.filter_map(side => Clue.of(answer.letters, Definition { words, side }, wordplay))
-}
-
-fn is_fair(clue: Clue) -> Bool {
-  claim if result { grammar.has_one_reading(clue) }
-  claim every letters: Letters {
-    if result and letters.size == clue.answer.size {
-      reader.count_readings(clue.text(), letters) == if letters == clue.answer { 1 } else { 0 }
-    }
-  }
-
-  text = clue.text()
-  not gives_piece_away(clue)
-    and reader.readings(text, clue.answer) == [own_reading(clue)]
-    and reader.answers(text, clue.answer.size) == [clue.answer]
-}
-
-fn own_reading(clue: Clue) -> Reading {
-  Reading { definition: clue.definition, wordplay: clue.wordplay }
-}
-
-// Whether a word of the clue happens to spell a piece that the learner has to work out.
-fn gives_piece_away(clue: Clue) -> Bool {
-  text = clue.text().upper_ascii()
-  clue.wordplay.layers().any(layer => {
-    allowed = if layer.recipe is :as_written(_) { 1 } else { 0 }
-    text.words().list().count(word => word.bytes == layer.letters) > allowed
-  })
-}
-
-const word_endings = ["S", "D", "ED", "R", "ER"]
-
-// Whether this spells its answer out letter by letter, only puts an ending on a word, as HEAR and D
-// do, or only takes one off, as in PARTS to PART.
-fn is_dull(wordplay: Piece) -> Bool {
-  wordplay.layers().count(layer => layer.letters.size == 1) > 1
-    or (wordplay.recipe is :joined(_, first, second)
-      and first.recipe is :stands_for(_)
-      and word_endings.has(second.text()))
-    or (wordplay.recipe is :changed(:curtail, _, source)
-      and source.recipe is :stands_for(_)
-      and source.letters.last() is some('S' | 'D' | 'R'))
 }
