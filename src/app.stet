@@ -7,7 +7,7 @@ import ./judge { can_set }
 import ./lesson { Lesson }
 import ./piece { Letters, Piece }
 import ./progress { Progress }
-import ./second_look { Line }
+import ./second_look { Line, Waiting }
 import ./setter { Setter }
 
 // What the tutor has to say about the learner's last move.
@@ -24,21 +24,25 @@ pub type Screen = lessons | puzzle | crib
 // A line of the menu.
 pub type Choice = lesson(Lesson) | second_look
 
+// Where the open clue is, which is the one that guesses and hints go to.
+type Place =
+  | in_lesson             // It's the clue of the last lesson that was opened.
+  | in_line(at: Size)     // It's open in Second look, and keeps its place in the line meanwhile.
+  | out_of_line(Attempt)  // It was just finished in Second look, and is only here to be read.
+
 pub type App {
   setter: Setter,
   pub screen: Screen = :lessons,
   // Where the menu's highlight is. That lesson isn't opened until the learner starts it.
   pub highlighted: Choice = :lesson(:joining),
-  // The last lesson that was opened. `attempt` is its clue, or else Second look's.
+  // The last lesson that was opened.
   pub readonly lesson: Lesson,
-  pub readonly is_second_look: Bool = false,
-  pub readonly attempt: Attempt,
-  // The clue that each lesson was left on, unless that's `attempt`.
-  paused: Map<Lesson, Attempt> = Map(),
+  // The clue of each lesson that has been opened.
+  attempts: Map<Lesson, Attempt>,
   // The number of clues that have been explained in each lesson.
   explained: Map<Lesson, Int> = Map(),
-  // Second look's clues, apart from `attempt`. `whole_line` has that too.
-  line: Line = Line.new(),
+  pub readonly line: Line = Line.new(),
+  place: Place = :in_lesson,
   pub readonly feedback: Feedback = :new_clue,
   // The number of pieces that the learner has found, counting each once, in all of their clues.
   pub readonly credit: Int = 0,
@@ -51,11 +55,17 @@ pub type App {
 
   // Every clue that the learner can work on has passed the judge, so it's fair, and a restart
   // doesn't drop it.
-  claim can_set(@attempt.clue)
-  claim every _, attempt in @paused { can_set(attempt.clue) }
+  claim every _, attempt in @attempts { can_set(attempt.clue) }
 
-  claim is_true_of(@feedback, @attempt)
-  claim @paused.has(@lesson) == @is_second_look
+  claim @attempts.has(@lesson)
+  claim match @place {
+    :in_lesson => is_true_of(@feedback, @attempts[@lesson])
+    :in_line(at) => at < @line.clues.size
+      and @line.clues[at].wait == 0
+      and is_true_of(@feedback, @line.clues[at].attempt)
+    :out_of_line(attempt) =>
+      can_set(attempt.clue) and attempt.is_all_solved() and is_true_of(@feedback, attempt)
+  }
 
 pub spec fn is_true_of(feedback: Feedback, attempt: Attempt) -> Bool {
   match feedback {
@@ -73,34 +83,45 @@ pub spec fn is_true_of(feedback: Feedback, attempt: Attempt) -> Bool {
 
 pub fn App.new(seed: i128) -> App {
   var setter = Setter.new(seed)
-  attempt = Attempt.new(setter.next_clue(:joining))
-  App { setter, lesson: :joining, attempt }
+  var attempts = Map<Lesson, Attempt>()
+  attempts[:joining] = Attempt.new(setter.next_clue(:joining))
+  App { setter, lesson: :joining, attempts }
 }
 
+// The open clue.
+pub fn App.attempt(self) -> read Attempt {
+  claim can_set(result.clue) and is_true_of(@feedback, result)
+
+  match @place {
+    :in_lesson => @attempts[@lesson]
+    :in_line(at) => @line.clues[at].attempt
+    :out_of_line(attempt) => attempt
+  }
+}
+
+pub fn App.is_second_look(self) -> Bool { @place is not :in_lesson }
+
 pub fn App.progress(self) -> Progress {
-  claim every lesson: Lesson {
-    if @attempt_at(lesson) is some(attempt) {
-      result.attempts.get(lesson) is some(saved) and saved.is_of(attempt)
-    }
+  claim every lesson, attempt in @attempts {
+    result.attempts.get(lesson) is some(saved) and saved.is_of(attempt)
   }
 
   var attempts = Map<Lesson, SavedAttempt>()
-  for lesson, attempt in @paused {
-    invariant every done, earlier in @paused {
+  for lesson, attempt in @attempts {
+    invariant every done, earlier in @attempts {
       if not _rest.has(done) { attempts.get(done) is some(saved) and saved.is_of(earlier) }
     }
 
     attempts[lesson] = attempt.saved()
   }
 
-  if not @is_second_look { attempts[@lesson] = @attempt.saved() }
   Progress {
     credit: @credit,
     last_lesson: @lesson,
     attempts,
     explained: @explained,
     answers: @setter.saved(),
-    line: @whole_line().saved(),
+    line: @line.saved(),
   }
 }
 
@@ -109,33 +130,32 @@ pub fn App.restore(saved: Progress, seed: i128) -> App {
   claim every lesson: Lesson {
     every was: Attempt {
       if saved.attempts.has(lesson) and saved.attempts[lesson].is_of(was) and can_set(was.clue) {
-        result.attempt_at(lesson) is some(now) and identical(now, was)
+        result.attempts.get(lesson) is some(now) and identical(now, was)
       }
     }
   }
 
-  var setter = Setter.restore(saved.answers, seed), paused = Map<Lesson, Attempt>()
+  var setter = Setter.restore(saved.answers, seed), attempts = Map<Lesson, Attempt>()
   for lesson, kept in saved.attempts {
-    invariant every _, attempt in paused { can_set(attempt.clue) }
+    invariant every _, attempt in attempts { can_set(attempt.clue) }
     invariant every done, earlier in saved.attempts {
       every was: Attempt {
         if not _rest.has(done) and earlier.is_of(was) and can_set(was.clue) {
-          paused.get(done) is some(now) and identical(now, was)
+          attempts.get(done) is some(now) and identical(now, was)
         }
       }
     }
 
-    if Attempt.restore(kept) is some(attempt) { paused[lesson] = attempt }
+    if Attempt.restore(kept) is some(attempt) { attempts[lesson] = attempt }
   }
 
   lesson = saved.last_lesson
-  attempt = paused.swap_remove(lesson) else Attempt.new(setter.next_clue(lesson))
+  if not attempts.has(lesson) { attempts[lesson] = Attempt.new(setter.next_clue(lesson)) }
   App {
     setter,
     highlighted: :lesson(lesson),
     lesson,
-    attempt,
-    paused,
+    attempts,
     explained: saved.explained,
     line: Line.restore(saved.line),
     credit: saved.credit,
@@ -148,16 +168,16 @@ pub fn restarted(app: App, seed: i128) -> App {
   claim result.credit == app.credit and result.lesson == app.lesson
   claim identical(result.explained, app.explained)
   claim result.keeps_lessons_of(app)
-  claim identical(result.line, app.whole_line())
+  claim identical(result.line, app.line)
 
   saved = app.progress()
   restored = App.restore(saved, seed)
   prove every lesson: Lesson {
-    if app.attempt_at(lesson) is some(was) {
-      restored.attempt_at(lesson) is some(now) and identical(now, was)
+    if app.attempts.get(lesson) is some(was) {
+      restored.attempts.get(lesson) is some(now) and identical(now, was)
     }
   } by {
-    if app.attempt_at(lesson) is some(was) {
+    if app.attempts.get(lesson) is some(was) {
       prove can_set(was.clue)
       prove saved.attempts.has(lesson) and saved.attempts[lesson].is_of(was)
     }
@@ -168,11 +188,11 @@ pub fn restarted(app: App, seed: i128) -> App {
 
 // Tries the draft as a piece.
 pub fn App.submit(edit self) {
-  claim @credit - old @credit == @attempt.credit() - (old @attempt).credit()
+  claim @credit - old @credit == @attempt().credit() - (old self).attempt().credit()
 
   // If it spells an unsolved piece, it solves that piece alone. It earns one credit just if it
   // does, and the piece has earned none on an earlier look.
-  spec was = old @attempt
+  spec was = (old self).attempt()
   spec guess = spelled_by(old @draft)
   spec is_found = guess.size > 0
     and was.has_piece(guess)
@@ -181,14 +201,14 @@ pub fn App.submit(edit self) {
   spec is_earned = is_found and not was.earned_earlier.has(guess)
   claim @credit == old @credit + if is_earned { 1 } else { 0 }
   claim every other: Letters {
-    @attempt.typed.has(other) == (was.typed.has(other) or (other == guess and is_found))
+    @attempt().typed.has(other) == (was.typed.has(other) or (other == guess and is_found))
   }
 
-  claim @attempt.clue == was.clue
-    and @attempt.outlined == was.outlined
-    and @attempt.first_letter_shown == was.first_letter_shown
-    and @attempt.revealed == was.revealed
-    and @attempt.earned_earlier == was.earned_earlier
+  claim @attempt().clue == was.clue
+    and @attempt().outlined == was.outlined
+    and @attempt().first_letter_shown == was.first_letter_shown
+    and @attempt().revealed == was.revealed
+    and @attempt().earned_earlier == was.earned_earlier
 
   // What the tutor says is about this guess, and it only says yes to one that has just earned
   // credit.
@@ -210,7 +230,7 @@ pub fn App.submit(edit self) {
     if is_reading(clue.printed(was.clue.definition, was.clue.wordplay), reading)
         and reading.wordplay.letters.size == was.clue.answer.size {
       every piece in reading.wordplay.all_layers() {
-        if piece.letters == guess { @attempt.is_solved(piece) }
+        if piece.letters == guess { @attempt().is_solved(piece) }
       }
     }
   } by {
@@ -219,7 +239,9 @@ pub fn App.submit(edit self) {
 
   letters = letters_in(replace(edit @draft, ""))
   if letters.is_empty() { return }
-  @feedback = match @attempt.guess(letters) {
+
+  var attempt = copy @attempt()
+  feedback: Feedback = match attempt.guess(letters) {
     :credited(_) => {
       @credit += 1
       :credited(letters)
@@ -229,12 +251,13 @@ pub fn App.submit(edit self) {
     :not_a_piece => :not_a_piece(letters)
   }
 
-  if @feedback is :credited(_) | :found_again(_) { @count_if_finished() }
+  @record_move(attempt, feedback)
+  if feedback is :credited(_) | :found_again(_) { @count_if_finished() }
 }
 
 pub fn App.ask_for_hint(edit self) {
   // Until the clue is finished, it tells of an unsolved piece whose smaller pieces were solved.
-  spec was = old @attempt
+  spec was = (old self).attempt()
   claim was.is_all_solved()
     or (@feedback is :hinted(hint)
       and not was.is_solved(hint.piece)
@@ -243,154 +266,174 @@ pub fn App.ask_for_hint(edit self) {
   // It shows nothing of any other piece, and leaves the learner's own work alone.
   claim every letters: Letters {
     (@feedback is :hinted(hint) and hint.piece.letters == letters)
-      or (@attempt.outlined.has(letters) == was.outlined.has(letters)
-        and @attempt.first_letter_shown.has(letters) == was.first_letter_shown.has(letters)
-        and @attempt.revealed.has(letters) == was.revealed.has(letters))
+      or (@attempt().outlined.has(letters) == was.outlined.has(letters)
+        and @attempt().first_letter_shown.has(letters) == was.first_letter_shown.has(letters)
+        and @attempt().revealed.has(letters) == was.revealed.has(letters))
   }
 
-  claim @attempt.clue == was.clue and @attempt.typed == was.typed and @draft == old @draft
-  claim @attempt.earned_earlier == was.earned_earlier
+  claim @attempt().clue == was.clue and @attempt().typed == was.typed and @draft == old @draft
+  claim @attempt().earned_earlier == was.earned_earlier
 
   // A first letter is that of an outlined piece, and isn't all of it. It solves nothing, and
   // changes no credit, count or place in Second look.
   claim if not was.is_all_solved() and @feedback is :hinted(hint) and hint.help is :first_letter {
     was.outlined.has(hint.piece.letters)
       and hint.piece.letters.size > 1
-      and (every piece: Piece { @attempt.is_solved(piece) == was.is_solved(piece) })
+      and (every piece: Piece { @attempt().is_solved(piece) == was.is_solved(piece) })
       and @credit == old @credit
       and identical(@explained, old @explained)
-      and identical(@line, old @line)
+      and identical(@place, old @place)
+      and identical(@others_in_line(), (old self).others_in_line())
   }
 
-  hint = @attempt.hint() else return
-  @feedback = :hinted(hint)
+  var attempt = copy @attempt()
+  hint = attempt.hint() else return
+  @record_move(attempt, :hinted(hint))
   @count_if_finished()
 }
 
+// Puts the open clue back in its place, as a guess or a hint has left it.
+fn App.record_move(edit self, attempt: Attempt, feedback: Feedback) {
+  proved require can_set(attempt.clue) and is_true_of(feedback, attempt)
+  proved require if @place is :out_of_line(_) { attempt.is_all_solved() }
+  claim identical(@attempt(), attempt) and identical(@feedback, feedback)
+  claim identical(@others_in_line(), (old self).others_in_line())
+
+  @feedback = feedback
+  match @place {
+    :in_lesson => @attempts[@lesson] = attempt
+    :in_line(at) => @line.update(at, attempt)
+    :out_of_line(_) => @place = :out_of_line(attempt)
+  }
+}
+
 fn App.count_if_finished(edit self) {
+  claim identical(@attempt(), (old self).attempt())
+
   // A finished clue brings each of the others one closer, and joins them just if a piece of it was
   // revealed.
-  spec was = old @line.clues
-  spec attempt = old @attempt
+  spec was = (old self).others_in_line()
+  spec attempt = (old self).attempt()
   spec joins = attempt.is_all_solved() and not attempt.revealed.is_empty()
-  claim @line.clues.size == was.size + if joins { 1 } else { 0 }
-  claim every at in 0..was.size {
-    identical(@line.clues[at].attempt, was[at].attempt)
-      and @line.clues[at].wait == max(was[at].wait - if attempt.is_all_solved() { 1 } else { 0 }, 0)
+  claim if attempt.is_all_solved() {
+    @place is not :in_line(_) and @line.clues.size == was.size + if joins { 1 } else { 0 }
+  } else {
+    identical(self, old self)
+  }
+
+  claim if attempt.is_all_solved() {
+    every at in 0..was.size {
+      identical(@line.clues[at].attempt, was[at].attempt)
+        and @line.clues[at].wait == max(was[at].wait - 1, 0)
+    }
   }
 
   claim if joins {
     @line.clues[was.size].wait == 3 and @line.clues[was.size].attempt.is_another_look_at(attempt)
   }
 
-  claim if @is_second_look { identical(@explained, old @explained) }
+  claim if @is_second_look() { identical(@explained, old @explained) }
 
-  if not @attempt.is_finished() { return }
-  if not @is_second_look { @explained.increment(@lesson) }
+  if not @attempt().is_finished() { return }
+  if @place is :in_lesson { @explained.increment(@lesson) }
+  if @place is :in_line(at) { @place = :out_of_line(@line.remove(at)) }
   @line.count_finished_clue()
-  if not @attempt.revealed.is_empty() { @line.join(@attempt) }
+  if not @attempt().revealed.is_empty() { @line.join(@attempt()) }
+}
+
+// The clues in the line, apart from the open one.
+spec fn App.others_in_line(self) -> [Waiting] {
+  if @place is :in_line(at) { @line.clues[..at] + @line.clues[at + 1..] } else { @line.clues }
 }
 
 pub fn App.explained_count(self, lesson: Lesson) -> Int { @explained.get(lesson) else 0 }
 
 // Each lesson carries on from where it was left.
 pub fn App.choose_lesson(edit self, lesson: Lesson) {
-  claim @lesson == lesson and not @is_second_look
-  claim identical(@line, (old self).whole_line())
+  claim @lesson == lesson and not @is_second_look()
+  claim identical(@line, old @line)
   claim @keeps_lessons_of(old self)
 
-  if lesson == @lesson and not @is_second_look { return }
-  if @is_looking() { @line.put_back(@attempt) }
-  if not @is_second_look { @paused[@lesson] = @attempt }
-  (@lesson, @is_second_look) = (lesson, false)
-  @start(@paused.swap_remove(lesson) else Attempt.new(@setter.next_clue(lesson)))
+  if lesson == @lesson and @place is :in_lesson { return }
+  @clear_feedback_and_draft()
+  if not @attempts.has(lesson) { @attempts[lesson] = Attempt.new(@setter.next_clue(lesson)) }
+  (@lesson, @place) = (lesson, :in_lesson)
 }
 
 spec fn App.keeps_lessons_of(self, earlier: App) -> Bool {
   every lesson: Lesson {
-    if earlier.attempt_at(lesson) is some(was) {
-      @attempt_at(lesson) is some(now) and identical(now, was)
+    if earlier.attempts.get(lesson) is some(was) {
+      @attempts.get(lesson) is some(now) and identical(now, was)
     }
   }
 }
 
-spec fn App.attempt_at(self, lesson: Lesson) -> Attempt? {
-  if lesson == @lesson and not @is_second_look { @attempt } else { @paused.get(lesson) }
-}
-
 // Opens the first clue that's due. Returns false, and changes nothing, if there's none.
 pub fn App.choose_second_look(edit self) -> Bool {
-  claim if result { @is_second_look } else { identical(self, old self) }
+  claim if result { @is_second_look() } else { identical(self, old self) }
+  claim identical(@line, old @line)
   claim @keeps_lessons_of(old self)
 
-  if @is_looking() { return true }
-  attempt = @line.take_due() else return false
-  if not @is_second_look { @paused[@lesson] = @attempt }
-  @is_second_look = true
-  @start(attempt)
+  if @place is :in_line(_) { return true }
+  at = @line.find_due() else return false
+  @clear_feedback_and_draft()
+  @place = :in_line(at)
   true
 }
 
-// Whether `attempt` is out of the line. Once it's finished, it has left for good or joined again.
-fn App.is_looking(self) -> Bool { @is_second_look and not @attempt.is_finished() }
-
-// A clue that's open in Second look still counts as waiting and due.
-pub fn App.whole_line(self) -> Line {
-  var line = copy @line
-  if @is_looking() { line.put_back(@attempt) }
-  line
-}
-
-// A lesson always has another clue.
-pub fn App.has_next_clue(self) -> Bool { not @is_second_look or @line.due_count() > 0 }
+// Whether another clue follows the one that's just finished. A lesson always has one.
+pub fn App.has_next_clue(self) -> Bool { @place is :in_lesson or @line.due_count() > 0 }
 
 // Moves on from a clue of Second look, to the next that's due. Returns false if there's none.
 pub fn App.next_look(edit self) -> Bool {
-  proved require @is_second_look
-  claim @is_second_look == result
+  proved require @is_second_look()
+  claim @is_second_look() == result
 
-  // A clue that's skipped goes to the back.
-  spec was = old @attempt
+  // A clue that's skipped goes to the back, and the others stay as they were.
+  spec was = (old self).attempt()
   claim if not was.is_all_solved() {
-    @line.clues.last() is some(last) and last.wait == 3 and last.attempt.is_another_look_at(was)
+    second_look.has_joined((old self).others_in_line(), was, @line.clues)
   }
 
+  claim if old @place is :out_of_line(_) { identical(@line, old @line) }
   claim @keeps_lessons_of(old self)
 
-  if @is_looking() { @line.join(@attempt) }
-  if @line.take_due() is some(attempt) {
-    @start(attempt)
-  } else {
-    @is_second_look = false
-    @start(@paused.swap_remove(@lesson) else panic("Second look pauses the lesson"))
+  @clear_feedback_and_draft()
+  if @place is :in_line(at) {
+    skipped = @line.remove(at)
+    @line.join(skipped)
   }
 
-  @is_second_look
+  @place = if @line.find_due() is some(at) { :in_line(at) } else { :in_lesson }
+  @is_second_look()
 }
 
 pub fn App.next_clue(edit self) {
-  proved require not @is_second_look
+  proved require not @is_second_look()
 
   // Nothing of the new clue is on show, and the other lessons keep theirs.
-  claim @attempt.is_blank() and @attempt.earned_earlier.is_empty()
-  claim @lesson == old @lesson and identical(@paused, old @paused)
+  claim @attempt().is_blank() and @attempt().earned_earlier.is_empty()
+  claim @lesson == old @lesson
+  claim every other: Lesson {
+    other == @lesson or identical(@attempts.get(other), (old @attempts).get(other))
+  }
 
-  // A clue that's skipped after any hint joins the line, which is otherwise left as it was.
-  spec was = old @attempt
+  // A clue that's skipped after any hint joins the line, which is otherwise left as it was. The
+  // first hint is always an outline.
+  spec was = (old self).attempt()
   claim if not was.is_all_solved() and not was.outlined.is_empty() {
     second_look.has_joined(old @line.clues, was, @line.clues)
   } else {
     identical(@line, old @line)
   }
 
-  if not @attempt.is_finished() and not @attempt.outlined.is_empty() { @line.join(@attempt) }
-  @start(Attempt.new(@setter.next_clue(@lesson)))
+  @clear_feedback_and_draft()
+  if not @attempt().is_finished() and @attempt().has_had_hint() { @line.join(@attempt()) }
+  @attempts[@lesson] = Attempt.new(@setter.next_clue(@lesson))
 }
 
-fn App.start(edit self, take attempt: Attempt) {
-  proved require can_set(attempt.clue)
-
-  @attempt = attempt
+// Both are about the open clue, so call this before opening another.
+fn App.clear_feedback_and_draft(edit self) {
   @feedback = :new_clue
   @draft.clear()
 }

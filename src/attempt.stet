@@ -78,6 +78,9 @@ pub spec fn Attempt.is_all_solved(self) -> Bool {
   }
 }
 
+// The first hint on any piece is its outline, which is never taken back.
+pub fn Attempt.has_had_hint(self) -> Bool { not @outlined.is_empty() }
+
 // What this look at the clue has earned.
 pub fn Attempt.credit(self) -> Size { @typed.count(letters => not @earned_earlier.has(letters)) }
 

@@ -25,16 +25,18 @@ pub fn show(edit app: App) {
     diagram.put_centered(edit frame, picture)
   })
 
-  line = app.whole_line()
   height = ui.Length.fixed(choices.size)
   highlighted = choices.find(app.highlighted) else panic("every choice is in the menu")
   chosen = ui.list("lessons", choices.size, highlighted, height: height, at => match choices[at] {
     :lesson(lesson) => lesson_row(lesson, app.explained_count(lesson))
-    :second_look => second_look_row(line)
+    :second_look => second_look_row(app.line)
   })
 
   app.highlighted = choices[chosen]
-  ui.label(if app.highlighted is :second_look { why_none_is_due(line) } else { "" }, style: notice)
+  ui.label(
+    if app.highlighted is :second_look { why_none_is_due(app.line) } else { "" },
+    style: notice,
+  )
 
   key_bar([("↑↓", "choose"), ("Enter", "start"), ("q", "quit")])
   if ui.is_pressed(:enter) { open(edit app, choices[chosen]) }

@@ -10,7 +10,7 @@ fn sample() -> Progress {
   var app = App.new(4392)
   app.choose_lesson(:wrapping)
   app.choose_lesson(:joining)
-  while not app.attempt.is_finished() { app.ask_for_hint() }
+  while not app.attempt().is_finished() { app.ask_for_hint() }
   app.next_clue()
   app.ask_for_hint()
   app.next_clue()
@@ -62,9 +62,9 @@ test "a lesson whose clue is dropped sets a new one, and the rest stays" {
   saved.attempts[lesson] = retired()
   var app = App.restore(saved, 1)
   app.choose_lesson(lesson)
-  expect can_set(app.attempt.clue) and not saved.answers.used.has(app.attempt.clue.answer)
+  expect can_set(app.attempt().clue) and not saved.answers.used.has(app.attempt().clue.answer)
 
-  saved.attempts[lesson] = Attempt.new(app.attempt.clue).saved()
-  saved.answers.used.add(app.attempt.clue.answer)
+  saved.attempts[lesson] = Attempt.new(app.attempt().clue).saved()
+  saved.answers.used.add(app.attempt().clue.answer)
   expect app.progress() == Progress { ..saved, last_lesson: lesson }
 }

@@ -14,9 +14,9 @@ import ./working
 const letters_width = 10
 
 pub fn show(edit app: App) {
-  header(app, if app.is_second_look { second_look.title } else { app.lesson.title })
-  clue_and_working(app.attempt)
-  ui.column(height: :fixed(2), () => ui.styled_text(remarks.about(app.feedback, app.attempt)))
+  header(app, if app.is_second_look() { second_look.title } else { app.lesson.title })
+  clue_and_working(app.attempt())
+  ui.column(height: :fixed(2), () => ui.styled_text(remarks.about(app.feedback, app.attempt())))
   guess_line(edit app)
 }
 
@@ -83,7 +83,7 @@ fn guess_line(edit app: App) {
   // No Enter in the input goes untried.
   claim after ui.text_input returned true { App.submit called }
 
-  is_finished = app.attempt.is_finished()
+  is_finished = app.attempt().is_finished()
   has_next = app.has_next_clue()
   ui.row(gap: 1, () => {
     ui.label("›", style: Style { color: :cyan, bold: true })
@@ -118,13 +118,13 @@ fn guess_line(edit app: App) {
     ])
   }
 
-  can_skip = not is_finished or app.is_second_look
+  can_skip = not is_finished or app.is_second_look()
   if can_skip and ui.is_pressed(:char('n'), mods: :ctrl) { move_on(edit app) }
   if ui.is_pressed(:tab) { app.screen = :crib }
   if ui.is_pressed(:escape) { app.screen = :lessons }
 }
 
 fn move_on(edit app: App) {
-  if not app.is_second_look { return app.next_clue() }
+  if not app.is_second_look() { return app.next_clue() }
   if not app.next_look() { app.screen = :lessons }
 }

@@ -44,25 +44,31 @@ pub fn Line.count_finished_clue(edit self) {
   @clues = @clues.map(waiting => Waiting { ..waiting, wait: max(waiting.wait - 1, 0) })
 }
 
-// Takes out the first clue that's due, for the learner to work on.
-pub fn Line.take_due(edit self) -> Attempt? {
-  spec was = old @clues
-  claim match was.find_where(waiting => waiting.wait == 0) {
-    some(at) => result is some(attempt)
-      and identical(attempt, was[at].attempt)
-      and identical(@clues, was[..at] + was[at + 1..])
-    none => result is none and identical(@clues, was)
+// The position of the first clue that's due.
+pub fn Line.find_due(self) -> Size? {
+  claim match result {
+    some(at) => at < @clues.size
+      and @clues[at].wait == 0
+      and every earlier in 0..at { @clues[earlier].wait > 0 }
+    none => every waiting in @clues { waiting.wait > 0 }
   }
 
-  at = try @clues.find_where(waiting => waiting.wait == 0)
-  @clues.remove(at).attempt
+  @clues.find_where(waiting => waiting.wait == 0)
 }
 
-// Keeps a clue that was taken out, just as it is, so that it's the next to be taken.
-pub fn Line.put_back(edit self, take attempt: Attempt) {
-  proved require can_set(attempt.clue)
+// Keeps the learner's work on a clue, which stays in its place.
+pub fn Line.update(edit self, at: Size, take attempt: Attempt) {
+  proved require at < @clues.size and can_set(attempt.clue)
 
-  @clues.insert(0, Waiting { attempt, wait: 0 })
+  @clues[at].attempt = attempt
+}
+
+pub fn Line.remove(edit self, at: Size) -> Attempt {
+  proved require at < @clues.size
+  claim identical(result, (old @clues)[at].attempt)
+  claim identical(@clues, (old @clues)[..at] + (old @clues)[at + 1..])
+
+  @clues.remove(at).attempt
 }
 
 pub fn Line.due_count(self) -> Size { @clues.count(waiting => waiting.wait == 0) }

@@ -93,7 +93,7 @@ test "Reversing sets clues with one answer, and some are plain reversals" {
   var app = App.new(each(1..=20)), plain = 0
   app.choose_lesson(:reversing)
   for _ in 0..30 {
-    clue = copy app.attempt.clue
+    clue = copy app.attempt().clue
     text = clue.text()
     answers = stock.words
       .map(word => word.letters)
@@ -117,7 +117,7 @@ test "a learner who skips ahead isn't made to type an offensive piece" {
   var app = App.new(seed)
   app.choose_lesson(lesson)
   for _ in 0..skips { app.next_clue() }
-  expect not app.attempt.clue.wordplay.layers().map(layer => layer.text()).has(word)
+  expect not app.attempt().clue.wordplay.layers().map(layer => layer.text()).has(word)
 }
 
 test "Trimming never just takes an ending off, even after it has started over" {

@@ -19,7 +19,7 @@ pub fn Play.press(edit self, keys: Str) -> Text {
   @session.render((edit provider) => with ui.View = edit provider { view.show(edit @app) }).text()
 }
 
-pub fn Play.clue(self) -> Clue { @app.attempt.clue }
+pub fn Play.clue(self) -> Clue { @app.attempt().clue }
 
 // Goes to the menu from a clue, and types these keys.
 pub fn Play.at_menu(edit self, keys: Str = "") -> Text {

@@ -55,7 +55,7 @@ fn Model.visit(edit self, edit play: Play, visit: Visit) {
 
   screen = play.press("")
   expect play.clue().text() == card.text
-  expect play.app.attempt.outlined.size == card.sheet.outlined.size
+  expect play.app.attempt().outlined.size == card.sheet.outlined.size
   card.sheet.expect_on(screen)
 
   for move in visit.moves { @play_move(edit play, edit card, move) }
