@@ -24,7 +24,10 @@ pub type Screen = lessons | puzzle | crib
 // A line of the menu.
 pub type Choice = lesson(Lesson) | second_look
 
-// Where the open clue is, which is the one that guesses and hints go to.
+// Why the screens say "Not saved".
+pub type NotSaved = no_home | failed_in(Path)
+
+// Guesses and hints go to the open clue. This says where that's kept.
 type Place =
   | in_lesson             // It's the clue of the last lesson that was opened.
   | in_line(at: Size)     // It's open in Second look, and keeps its place in the line meanwhile.
@@ -47,8 +50,8 @@ pub type App {
   // The number of pieces that the learner has found, counting each once, in all of their clues.
   pub readonly credit: Int = 0,
   pub draft: Text = "",
-  // The last save failed, or there's nowhere to save.
-  pub is_unsaved: Bool = false,
+  // This is none while progress is saved, or if the learner asked for nothing to be.
+  pub not_saved: NotSaved? = none,
 }
   claim every method { @credit >= old @credit }
   claim every method except [submit] { @credit == old @credit }

@@ -14,7 +14,7 @@ pub fn header(app: App, title: Str) {
     ui.label("Cryptic Clues in Layers", style: Style { bold: true })
     ui.label(title, style: Style { color: :cyan })
     ui.spacer()
-    if app.is_unsaved {
+    if app.not_saved is not none {
       // Its width is fixed, or a narrow window would cut it short.
       ui.label(warning, style: Style { color: :red, bold: true }, width: :fixed(warning.size))
     }

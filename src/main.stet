@@ -4,11 +4,10 @@
 import cli
 import io
 import screen_io { ScreenIo }
-import settings
 import terminal
 import extra/term_ui as ui
 import ./app { App }
-import ./saving { Saver, SaverSlot, Slot }
+import ./saving { Destination, Saver, SaverSlot, Slot }
 import ./view
 
 // Teaches cryptic crossword wordplay, a piece at a time.
@@ -18,6 +17,11 @@ data Options {
 }
 
 Options is cli.Cli { seed as "--seed N", progress as "--progress FILE" }
+
+fn Options.destination(self) -> Destination {
+  if @progress is some(file) { return :named_file(file.path()) }
+  if @seed is none { :home_folder } else { :nowhere }
+}
 
 // How long the program has to finish after a signal such as SIGTERM.
 const time_to_stop = 5s
@@ -41,23 +45,11 @@ fn run_on_screen(edit app: App) -> ui.Ending {
 pub fn main() -> u8 {
   options = cli.read<Options>("cryptic") catch e { return cli.report(e) }
   seed = options.seed else Random.below(Int.max_value())
-  if options.progress is some(file) { return play_saved(file.path(), is_in_home: false, seed) }
-  if options.seed is not none { return play(App.new(seed), none) }
-
-  home_file = settings.path("HOME/.cryptic-progress") catch _ { none }
-  if home_file is some(path) { return play_saved(path, is_in_home: true, seed) }
-
-  var app = App.new(seed)
-  app.is_unsaved = true
-  play(app, none)
-}
-
-fn play_saved(path: Path, is_in_home: Bool, seed: Int) -> u8 {
-  (app, saver) = saving.start(path, is_in_home, seed) catch refusal {
+  (app, saver) = saving.start(options.destination(), seed) catch refusal {
     return io.report(1, match refusal {
-      :in_use => "cryptic: {path} is in use by another tutor"
-      :not_progress => "cryptic: {path} is damaged, or isn't this tutor's progress"
-      :no_folder => "cryptic: {path} is in a folder that doesn't exist"
+      :in_use(path) => "cryptic: {path} is in use by another tutor"
+      :not_progress(path) => "cryptic: {path} is damaged, or isn't this tutor's progress"
+      :no_folder(path) => "cryptic: {path} is in a folder that doesn't exist"
       :unreadable(cause) => "cryptic: can't read {cause}"
     })
   }

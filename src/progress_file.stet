@@ -9,9 +9,10 @@ import ./progress { Progress }
 
 pub type ProgressFile { pub readonly path: Path, held: Held? }
 
-// The locked file, and what this tutor last read from it or saved in it. The lock only keeps out
-// other tutors, so the file may hold something else by now.
-type Held { file: io.File, contents: List<u8> }
+// The locked file, and the exact bytes that this tutor last read from it or saved in it, which a
+// failed save doesn't change. The lock only keeps out other tutors, so the file may hold something
+// else by now.
+type Held { file: io.File, last_seen: List<u8> }
 
 pub data NotProgress {}
 
@@ -22,7 +23,7 @@ pub fn ProgressFile.open(take path: Path) -> ProgressFile {
 
   // A file that was named by mistake could be huge.
   if file.read_exact(0, progress.heading.size) != progress.heading.bytes { fail NotProgress {} }
-  ProgressFile { path, held: Held { contents: file.read_all(), file } }
+  ProgressFile { path, held: Held { last_seen: file.read_all(), file } }
 }
 
 fn open_locked(path: Path) -> io.File {
@@ -47,7 +48,7 @@ fn has_name(file: io.File, path: Path) -> Bool {
 // Returns none if the file was missing.
 pub fn ProgressFile.read(self) -> Progress? {
   held = try @held
-  progress.decode(held.contents) else fail NotProgress {}
+  progress.decode(held.last_seen) else fail NotProgress {}
 }
 
 pub fn ProgressFile.is_folder_missing(self) -> Bool {
@@ -66,16 +67,16 @@ pub fn ProgressFile.save(edit self, contents: [u8]) {
     if not is_new { @hold_unchanged() }
   })
 
-  @held = Held { file, contents }
+  @held = Held { file, last_seen: contents }
   io.sync_parent(target)
 }
 
 // Makes sure that the file which has the name is locked, and is as this tutor last saw it.
 fn ProgressFile.hold_unchanged(edit self) {
   edit held = @held else fail io.error(@path, :busy)
-  if has_name(held.file, @path) { return check_contents(held.file, held.contents) }
+  if has_name(held.file, @path) { return check_contents(held.file, held.last_seen) }
   named = open_locked(@path)
-  check_contents(named, held.contents)
+  check_contents(named, held.last_seen)
   held.file = named
 }
 

@@ -34,6 +34,6 @@ test "a screen of any size can be drawn" (columns: u8, rows: u8, hints: u8) {
 
 test "every screen has room for Not saved, even in a small window" {
   var play = Play.new(size: each((80, 24), (40, 14), (24, 20)))
-  play.app.is_unsaved = true
+  play.app.not_saved = :no_home
   for keys in ["", "7", "\t"] { expect play.press(keys).contains("Not saved") }
 }
