@@ -3,8 +3,9 @@
 ## Rules that must always hold
 1. The wordplay makes exactly the letters of the answer.
 2. A correct piece earns me one credit, whatever order I type the pieces in and whatever ASCII
-   punctuation I type with it, unless a hint has revealed it. It earns that only once, however often
-   Second look brings its clue back. Nothing else earns credit, and nothing takes it away.
+   punctuation I type with it, unless a hint has revealed it on this look. It earns that only once,
+   however often Second look brings its clue back. Nothing else earns credit, and nothing takes it
+   away.
 3. A hint only shows me a step whose smaller pieces are already solved, and there's always a hint
    until I've finished.
 4. A first letter that's shown is really that of the outlined piece, and showing it doesn't change
@@ -37,8 +38,8 @@
 - A clue's whole wordplay never just adds S, D, ED, R or ER to a stock word, or drops a last S, D or
   R from one, even for BEARD to BEAR. Either may be one step of a larger clue.
 - An answer that has come up in one lesson counts as used in all of them. A lesson that runs out
-  starts over by itself, and goes back to unused answers if the stock gains some. The same words,
-  set again, are a new clue, with its own credit and its own place in Second look.
+  starts over while the others carry on, and goes back to unused answers if the stock gains some.
+  The same words, set again, are a new clue, with its own credit and its own place in Second look.
 - A half-typed guess and the tutor's last remark are dropped when I open another clue, or restart.
 - A seed gives the same clues if they're asked for in the same order, from the same lessons and the
   same saved progress. Moving the menu's highlight changes nothing.
