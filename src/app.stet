@@ -192,6 +192,7 @@ pub fn restarted(app: App, seed: i128) -> App {
 // Tries the draft as a piece.
 pub fn App.submit(edit self) {
   claim @credit - old @credit == @attempt().credit() - (old self).attempt().credit()
+  claim @keeps_other_lessons_of(old self)
 
   // If it spells an unsolved piece, it solves that piece alone. It earns one credit just if it
   // does, and the piece has earned none on an earlier look.
@@ -259,6 +260,8 @@ pub fn App.submit(edit self) {
 }
 
 pub fn App.ask_for_hint(edit self) {
+  claim @keeps_other_lessons_of(old self)
+
   // Until the clue is finished, it tells of an unsolved piece whose smaller pieces were solved.
   spec was = (old self).attempt()
   claim was.is_all_solved()
@@ -371,6 +374,14 @@ spec fn App.keeps_lessons_of(self, earlier: App) -> Bool {
   }
 }
 
+// Every lesson's clue is as it was, unless that was the open one.
+spec fn App.keeps_other_lessons_of(self, earlier: App) -> Bool {
+  every lesson: Lesson {
+    (earlier.place is :in_lesson and lesson == earlier.lesson)
+      or identical(@attempts.get(lesson), earlier.attempts.get(lesson))
+  }
+}
+
 // Opens the first clue that's due. Returns false, and changes nothing, if there's none.
 pub fn App.choose_second_look(edit self) -> Bool {
   claim if result { @is_second_look() } else { identical(self, old self) }
@@ -417,9 +428,7 @@ pub fn App.next_clue(edit self) {
   // Nothing of the new clue is on show, and the other lessons keep theirs.
   claim @attempt().is_blank() and @attempt().earned_earlier.is_empty()
   claim @lesson == old @lesson
-  claim every other: Lesson {
-    other == @lesson or identical(@attempts.get(other), (old @attempts).get(other))
-  }
+  claim @keeps_other_lessons_of(old self)
 
   // A clue that's skipped after any hint joins the line, which is otherwise left as it was. The
   // first hint is always an outline.
